@@ -1,0 +1,2 @@
+# ans
+A Stet package that packs symbols of any type into bytes, by the range variant of asymmetric numeral systems (rANS).
