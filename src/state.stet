@@ -1,0 +1,42 @@
+// One step of rANS, in each direction. The state is a number that works as a stack: pushing a
+// symbol of probability p multiplies it by about 1/p, and popping gives the symbol and the earlier
+// state back. Its low bits are spilled in 16-bit words to keep it within 63 bits.
+
+import ./slots { Slot, Slots, slot_bits, slot_count }
+
+const word_bits = 16
+
+// The state is at least 2^15 times the number of slots, so the rounding in a push costs less than
+// log2(1 + 2^-15) bits.
+pub const empty_state = 1 << 47
+
+pub type State = Int where it >= empty_state
+
+// Returns the state with a symbol on top, and adds the words that had to make room to `spilled`.
+pub inline fn push(state: State, slots: Slots, edit spilled: List<u16>) -> State {
+  size = slots.size()
+  var kept: Int = state
+  while (kept >> (63 - slot_bits)) >= size {
+    spilled.push(u16.wrap(kept))
+    kept >>= word_bits
+  }
+
+  kept / size * slot_count + kept % size + slots.start
+}
+
+// One of the slots of the symbol that's on top.
+pub fn top_slot(state: State) -> Slot { state % slot_count }
+
+// Undoes a push, given the slots of the symbol on top. It reads the spilled words from `bytes`, the
+// latest first, and moves `at` past them. It returns none if they run out.
+pub inline fn pop(state: State, slots: Slots, bytes: [u8], edit at: Size) -> State? {
+  require slots.has(top_slot(state))
+
+  var kept = (state >> slot_bits) * slots.size() + (top_slot(state) - slots.start)
+  while kept < empty_state {
+    kept = (kept << word_bits) + Int(try bytes.be16(at))
+    at += 2
+  }
+
+  kept
+}
