@@ -3,7 +3,11 @@
 import ./slots { Total }
 
 // Why a model couldn't be made.
-pub type ModelError = negative_count(index: Int) | no_possible_symbol | too_many_symbols(limit: Int)
+pub type ModelError =
+  | negative_count(index: Int)
+  | no_possible_symbol
+  | too_many_symbols(limit: Int)
+  | wrong_number_of_counts(expected: Int)
 
 ModelError is Shown {
   fn text(self) -> Text {
@@ -11,6 +15,7 @@ ModelError is Shown {
       :negative_count(index) => "the count at index {index} is negative"
       :no_possible_symbol => "no symbol has a count above zero"
       :too_many_symbols(limit) => "more than {limit} symbols are possible"
+      :wrong_number_of_counts(expected) => "there should be {expected} counts, one for each symbol"
     }
   }
 }

@@ -1,0 +1,47 @@
+import ./counts { ModelError, scale }
+import ./prediction { Prediction }
+import ./slots { Slot, Slots, Total, max_total, unit_at }
+
+// A prediction that's cheap to make and is used once, such as the legal moves in one position. It's
+// searched from the front, so put the likeliest symbols first. They only need `==`.
+pub type Choices<S: Equal + Copy + Owned> {
+  symbols: List<S>,
+  pub readonly frequencies: List<Int>,
+  pub readonly total: Total,
+}
+
+// Gives each symbol the count at the same index. Counts that add up to more than 2^24 are scaled
+// down. A symbol that's listed twice is coded by its first count above zero.
+pub fn Choices.new(take symbols: List<S>, counts: [Int]) -> Choices<S> fails ModelError {
+  if counts.size != symbols.size { fail :wrong_number_of_counts(symbols.size) }
+  frequencies = scale(counts, max_total)
+  Choices { symbols, total: frequencies.sum(), frequencies }
+}
+
+pub Choices<S> is Prediction {
+  Symbol = S
+
+  fn slots_of(self, symbol: S) -> Slots? {
+    var below = 0
+    for index, frequency in @frequencies {
+      if frequency > 0 and @symbols[index] == symbol {
+        return Slots.of_frequency(below, frequency, @total)
+      }
+
+      below += frequency
+    }
+
+    none
+  }
+
+  fn symbol_at(self, slot: Slot) -> (S, Slots) {
+    unit = unit_at(slot, @total)
+    var index = 0, below = 0
+    while below + @frequencies[index] <= unit {
+      below += @frequencies[index]
+      index += 1
+    }
+
+    (@symbols[index], Slots.of_frequency(below, @frequencies[index], @total))
+  }
+}
