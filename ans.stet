@@ -1,3 +1,63 @@
 // Packs symbols of any type into bytes, by the range variant of asymmetric numeral systems (rANS).
+// The bytes don't include the model, so decode with the same one that you encoded with.
 
 pub module
+
+import system
+import ./src/choices
+import ./src/counts
+import ./src/decoder as decoding
+import ./src/encoder as encoding
+import ./src/prediction
+import ./src/slots
+
+pub trait Prediction = prediction.Prediction
+pub type Total = slots.Total
+
+pub type Choices<S: Equal + Copy + Owned> = choices.Choices<S>
+
+pub type Encoder = encoding.Encoder
+pub type Decoder = decoding.Decoder
+
+pub type ModelError = counts.ModelError
+pub type Impossible = encoding.Impossible
+pub type DecodeError = decoding.DecodeError
+
+// Encodes under a model of your own, which begins in the state `start`. Before each symbol,
+// `predict` makes a prediction from the state, or lends one that the state keeps. Then `update`
+// tells the state which symbol came. If either of them fails, so does this call.
+pub fn encode<State: Owned, P: Prediction, E>(
+  symbols: [P.Symbol],
+  take start: State,
+  predict: pure fn(State) -> P fails E,
+  update: pure fn(edit State, P.Symbol) fails E,
+) -> List<u8> fails Impossible | E {
+  var state = start, encoder = Encoder.new()
+  for symbol in symbols {
+    encoder.put(predict(state), symbol)
+    update(edit state, symbol)
+  }
+
+  encoder.finish()
+}
+
+// Undoes `encode`, given the same model. A few bytes can hold many symbols, so pass `max_symbols`
+// if you don't trust them.
+pub fn decode<State: Owned, P: Prediction, E>(
+  bytes: [u8],
+  take start: State,
+  predict: pure fn(State) -> P fails E,
+  update: pure fn(edit State, P.Symbol) fails E,
+  max_symbols: Size = system.default_decode_limit,
+) -> List<P.Symbol> fails DecodeError | E {
+  var state = start, decoder = Decoder.new(bytes, max_symbols), symbols = List<P.Symbol>()
+  for _ in 0..decoder.remaining {
+    symbol = decoder.next(predict(state))
+    update(edit state, symbol)
+    symbols.push(symbol)
+  }
+
+  // What's left may be a second message, which would otherwise be lost without a word.
+  if not decoder.rest().is_empty() { fail DecodeError.trailing_bytes }
+  symbols
+}

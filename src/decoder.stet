@@ -9,7 +9,12 @@ import ./state { State, empty_state, pop, top_slot }
 const state_size = 8
 
 // Why bytes couldn't be decoded. Decoding with the wrong model looks just like damage.
-pub type DecodeError = truncated | damaged | over_limit(max_symbols: Size) | no_more_symbols
+pub type DecodeError =
+  | truncated
+  | damaged
+  | over_limit(max_symbols: Size)
+  | no_more_symbols
+  | trailing_bytes
 
 DecodeError is Shown {
   fn text(self) -> Text {
@@ -18,6 +23,7 @@ DecodeError is Shown {
       :damaged => "the message is damaged, or was encoded with another model"
       :over_limit(max_symbols) => "the message is longer than max_symbols, which is {max_symbols}"
       :no_more_symbols => "the message has no more symbols"
+      :trailing_bytes => "there are bytes after the end of the message"
     }
   }
 }

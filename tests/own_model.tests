@@ -1,0 +1,49 @@
+import ans { Choices }
+
+// A game in which each move takes one to three matches from a pile, and a larger move is likelier.
+data Pile { matches: Int }
+
+fn Pile.legal_moves(self) -> Choices<Int> {
+  moves = [3, 2, 1].filter(move => move <= @matches)
+  Choices.new(moves, moves)
+}
+
+fn Pile.play(edit self, move: Int) { @matches -= move }
+
+fn encode_game(moves: [Int], matches: Int) -> List<u8> {
+  ans.encode(moves, Pile { matches }, Pile.legal_moves, Pile.play)
+}
+
+fn decode_game(bytes: [u8], matches: Int) -> List<Int> {
+  ans.decode(bytes, Pile { matches }, Pile.legal_moves, Pile.play)
+}
+
+type Move = Int where 1 <= it <= 3
+
+test "any game reads back" (game: [Move]) {
+  moves = game.map(move => Int(move))
+  expect decode_game(encode_game(moves, moves.sum()), moves.sum()) == moves
+}
+
+test "an illegal move is refused, with its position" {
+  expect encode_game([3, 1, 2], 5) fails ans.Impossible { position: 2 }
+}
+
+test "a prediction's failure reaches the caller" {
+  expect encode_game([3, 1], 3) fails ans.ModelError.no_possible_symbol
+  expect decode_game(encode_game([1, 1], 9), 1) fails ans.ModelError.no_possible_symbol
+}
+
+data Resigned {}
+
+fn Pile.resign(edit self, _move: Int) { fail Resigned {} }
+
+test "an update's failure reaches the caller" {
+  pile = Pile { matches: 9 }
+  expect ans.encode([1], pile, Pile.legal_moves, Pile.resign) fails Resigned {}
+  expect ans.decode(encode_game([1], 9), pile, Pile.legal_moves, Pile.resign) fails Resigned {}
+}
+
+test "bytes after the message are refused" {
+  expect decode_game(encode_game([3, 2], 5) + [0], 5) fails ans.DecodeError.trailing_bytes
+}
