@@ -4,6 +4,7 @@
 pub module
 
 import system
+import ./src/alphabet
 import ./src/choices
 import ./src/counts
 import ./src/decoder as decoding
@@ -14,6 +15,7 @@ import ./src/slots
 pub trait Prediction = prediction.Prediction
 pub type Total = slots.Total
 
+pub type Alphabet<S: Key + Copy + Owned> = alphabet.Alphabet<S>
 pub type Choices<S: Equal + Copy + Owned> = choices.Choices<S>
 
 pub type Encoder = encoding.Encoder

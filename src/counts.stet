@@ -8,6 +8,8 @@ pub type ModelError =
   | no_possible_symbol
   | too_many_symbols(limit: Int)
   | wrong_number_of_counts(expected: Int)
+  | repeated_symbol(index: Int)
+  | not_in_alphabet(position: Int)
 
 ModelError is Shown {
   fn text(self) -> Text {
@@ -16,6 +18,8 @@ ModelError is Shown {
       :no_possible_symbol => "no symbol has a count above zero"
       :too_many_symbols(limit) => "more than {limit} symbols are possible"
       :wrong_number_of_counts(expected) => "there should be {expected} counts, one for each symbol"
+      :repeated_symbol(index) => "the symbol at index {index} is already in the alphabet"
+      :not_in_alphabet(position) => "the symbol at position {position} isn't in the alphabet"
     }
   }
 }
