@@ -1,5 +1,6 @@
 // Packs symbols of any type into bytes, by the range variant of asymmetric numeral systems (rANS).
-// The bytes don't include the model, so decode with the same one that you encoded with.
+// The bytes don't include the model, so decode with the same one that you encoded with. A few bytes
+// can hold many symbols, so pass `max_symbols` when you decode bytes that you don't trust.
 
 pub module
 
@@ -26,12 +27,12 @@ pub type Impossible = encoding.Impossible
 pub type DecodeError = decoding.DecodeError
 
 // Encodes under a model of your own, which begins in the state `start`. Before each symbol,
-// `predict` makes a prediction from the state, or lends one that the state keeps. Then `update`
-// tells the state which symbol came. If either of them fails, so does this call.
+// `predict` picks one of the predictions that the model keeps. Then `update` tells the state which
+// symbol came. If either of them fails, so does this call.
 pub fn encode<State: Owned, P: Prediction, E>(
   symbols: [P.Symbol],
   take start: State,
-  predict: pure fn(State) -> P fails E,
+  predict: pure fn(State) -> read P fails E,
   update: pure fn(edit State, P.Symbol) fails E,
 ) -> List<u8> fails Impossible | E {
   var state = start, encoder = Encoder.new()
@@ -43,12 +44,11 @@ pub fn encode<State: Owned, P: Prediction, E>(
   encoder.finish()
 }
 
-// Undoes `encode`, given the same model. A few bytes can hold many symbols, so pass `max_symbols`
-// if you don't trust them.
+// Undoes `encode`.
 pub fn decode<State: Owned, P: Prediction, E>(
   bytes: [u8],
   take start: State,
-  predict: pure fn(State) -> P fails E,
+  predict: pure fn(State) -> read P fails E,
   update: pure fn(edit State, P.Symbol) fails E,
   max_symbols: Size = system.default_decode_limit,
 ) -> List<P.Symbol> fails DecodeError | E {
@@ -59,7 +59,41 @@ pub fn decode<State: Owned, P: Prediction, E>(
     symbols.push(symbol)
   }
 
-  // What's left may be a second message, which would otherwise be lost without a word.
-  if not decoder.rest().is_empty() { fail DecodeError.trailing_bytes }
+  decoder.finish()
+  symbols
+}
+
+// Like `encode`, for a model that works out new choices for each symbol, as a game's rules do.
+pub fn encode_choices<State: Owned, S: Equal + Copy + Owned, E>(
+  symbols: [S],
+  take start: State,
+  predict: pure fn(State) -> Choices<S> fails E,
+  update: pure fn(edit State, S) fails E,
+) -> List<u8> fails Impossible | E {
+  var state = start, encoder = Encoder.new()
+  for symbol in symbols {
+    encoder.put(predict(state), symbol)
+    update(edit state, symbol)
+  }
+
+  encoder.finish()
+}
+
+// Undoes `encode_choices`.
+pub fn decode_choices<State: Owned, S: Equal + Copy + Owned, E>(
+  bytes: [u8],
+  take start: State,
+  predict: pure fn(State) -> Choices<S> fails E,
+  update: pure fn(edit State, S) fails E,
+  max_symbols: Size = system.default_decode_limit,
+) -> List<S> fails DecodeError | E {
+  var state = start, decoder = Decoder.new(bytes, max_symbols), symbols = List<S>()
+  for _ in 0..decoder.remaining {
+    symbol = decoder.next(predict(state))
+    update(edit state, symbol)
+    symbols.push(symbol)
+  }
+
+  decoder.finish()
   symbols
 }

@@ -14,7 +14,7 @@ pub type DecodeError =
   | damaged
   | over_limit(max_symbols: Size)
   | no_more_symbols
-  | trailing_bytes
+  | left_over
 
 DecodeError is Shown {
   fn text(self) -> Text {
@@ -23,7 +23,7 @@ DecodeError is Shown {
       :damaged => "the message is damaged, or was encoded with another model"
       :over_limit(max_symbols) => "the message is longer than max_symbols, which is {max_symbols}"
       :no_more_symbols => "the message has no more symbols"
-      :trailing_bytes => "there are bytes after the end of the message"
+      :left_over => "symbols or bytes are left over"
     }
   }
 }
@@ -73,3 +73,9 @@ pub fn Decoder.next<P: Prediction>(edit self, prediction: P) -> P.Symbol fails D
 
 // The bytes that haven't been read. Once no symbols remain, these are what follows the message.
 pub fn Decoder.rest(self) -> [u8] { @bytes[@at..] }
+
+// Fails unless every symbol and byte has been read. What's left may be a second message, which
+// would otherwise be lost without a word.
+pub fn Decoder.finish(self) fails DecodeError {
+  if @remaining > 0 or @at < @bytes.size { fail :left_over }
+}

@@ -33,7 +33,9 @@ test "one message can mix alphabets" {
 
   var decoder = Decoder.new(bytes)
   expect decoder.next(names) == "Grace"
+  expect decoder.finish() fails :left_over
   expect decoder.next(loaded_die()) == 4
+  expect decoder.finish() succeeds
 }
 
 test "a count that's too large is refused before any symbol is read" {

@@ -1,6 +1,5 @@
 // What the coder needs to know of a model at one position in a message.
 
-import type_parts { Read }
 import ./slots { Slot, Slots }
 
 // How likely each symbol is to come next. Only this package's types can be predictions, since a
@@ -13,12 +12,4 @@ pub trait Prediction {
 
   // The symbol that a slot belongs to, and all of its slots.
   internal symbol_at(self, slot: Slot) -> (Self.Symbol, Slots) uses nothing
-}
-
-// This lets a model lend a prediction that it keeps, with no copy.
-pub Read<P: Prediction> is Prediction {
-  Symbol = P.Symbol
-
-  fn slots_of(self, symbol: P.Symbol) -> Slots? { P.slots_of(self, symbol) }
-  fn symbol_at(self, slot: Slot) -> (P.Symbol, Slots) { P.symbol_at(self, slot) }
 }

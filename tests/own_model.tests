@@ -11,11 +11,11 @@ fn Pile.legal_moves(self) -> Choices<Int> {
 fn Pile.play(edit self, move: Int) { @matches -= move }
 
 fn encode_game(moves: [Int], matches: Int) -> List<u8> {
-  ans.encode(moves, Pile { matches }, Pile.legal_moves, Pile.play)
+  ans.encode_choices(moves, Pile { matches }, Pile.legal_moves, Pile.play)
 }
 
 fn decode_game(bytes: [u8], matches: Int) -> List<Int> {
-  ans.decode(bytes, Pile { matches }, Pile.legal_moves, Pile.play)
+  ans.decode_choices(bytes, Pile { matches }, Pile.legal_moves, Pile.play)
 }
 
 type Move = Int where 1 <= it <= 3
@@ -40,10 +40,21 @@ fn Pile.resign(edit self, _move: Int) { fail Resigned {} }
 
 test "an update's failure reaches the caller" {
   pile = Pile { matches: 9 }
-  expect ans.encode([1], pile, Pile.legal_moves, Pile.resign) fails Resigned {}
-  expect ans.decode(encode_game([1], 9), pile, Pile.legal_moves, Pile.resign) fails Resigned {}
+  expect ans.encode_choices([1], pile, Pile.legal_moves, Pile.resign) fails Resigned {}
+  expect ans.decode_choices(
+    encode_game([1], 9),
+    pile,
+    Pile.legal_moves,
+    Pile.resign,
+  ) fails Resigned {}
 }
 
 test "bytes after the message are refused" {
-  expect decode_game(encode_game([3, 2], 5) + [0], 5) fails ans.DecodeError.trailing_bytes
+  expect decode_game(encode_game([3, 2], 5) + [0], 5) fails ans.DecodeError.left_over
+}
+
+test "a model can pick among predictions that it keeps" (lamps: [Bool]) {
+  after = [Choices<Bool>.new([false, true], [9, 1]), Choices<Bool>.new([false, true], [1, 9])]
+  bytes = ans.encode(lamps, 0, last => after[last], (edit last, lamp) => last = Int(lamp))
+  expect ans.decode(bytes, 0, last => after[last], (edit last, lamp) => last = Int(lamp)) == lamps
 }
