@@ -12,11 +12,13 @@ import ./src/decoder as decoding
 import ./src/encoder as encoding
 import ./src/prediction
 import ./src/slots
+import ./src/static_table
 
 pub trait Prediction = prediction.Prediction
 pub type Total = slots.Total
 
 pub type Alphabet<S: Key + Copy + Owned> = alphabet.Alphabet<S>
+pub type Table<S: Key + Copy + Owned> = static_table.Table<S>
 pub type Choices<S: Equal + Copy + Owned> = choices.Choices<S>
 
 pub type Encoder = encoding.Encoder
@@ -25,6 +27,21 @@ pub type Decoder = decoding.Decoder
 pub type ModelError = counts.ModelError
 pub type Impossible = encoding.Impossible
 pub type DecodeError = decoding.DecodeError
+
+// Encodes every symbol under the same frequencies.
+pub fn encode_static<S: Key + Copy + Owned>(symbols: [S], model: Table<S>) -> List<u8>
+    fails Impossible {
+  encode(symbols, (), _ => model, (edit _, _) => {})
+}
+
+// Undoes `encode_static`.
+pub fn decode_static<S: Key + Copy + Owned>(
+  bytes: [u8],
+  model: Table<S>,
+  max_symbols: Size = system.default_decode_limit,
+) -> List<S> fails DecodeError {
+  decode(bytes, (), _ => model, (edit _, _) => {}, max_symbols)
+}
 
 // Encodes under a model of your own, which begins in the state `start`. Before each symbol,
 // `predict` picks one of the predictions that the model keeps. Then `update` tells the state which

@@ -1,0 +1,80 @@
+import ./alphabet { Alphabet }
+import ./counts { ModelError, scale }
+import ./prediction { Prediction }
+import ./slots { Slot, Slots, Total, boundary, max_total, slot_bits }
+
+// With about 16 buckets for each symbol, most buckets lie within one symbol and need no search.
+const bucket_bits_per_symbol = 4
+const max_bucket_bits = 16
+
+// A static model, whose frequencies never change. They're in the alphabet's order, and passing them
+// to `Table.new` makes the same table again, so they're what to store beside a message.
+pub type Table<S: Key + Copy + Owned> {
+  pub readonly alphabet: Alphabet<S>,
+  pub readonly frequencies: List<Int>,
+  pub readonly total: Total,
+  // The symbol at index i has the slots from boundaries[i] up to boundaries[i + 1].
+  boundaries: List<Int>,
+  // For each bucket of 2^bucket_shift slots, the first and last symbols that have any of them.
+  buckets: List<Bucket>,
+  bucket_shift: Int,
+}
+
+data Bucket { first: u32, last: u32 }
+
+// Takes a count for each symbol, in the alphabet's order. A count of 0 makes its symbol impossible.
+// Counts that add up to more than 2^24 are scaled down, but never to 0.
+pub fn Table.new(take alphabet: Alphabet<S>, counts: [Int]) -> Table<S> fails ModelError {
+  if counts.size != alphabet.size() { fail :wrong_number_of_counts(alphabet.size()) }
+  frequencies = scale(counts, max_total)
+  total: Total = frequencies.sum()
+  boundaries = boundaries_of(frequencies, total)
+  bucket_shift = slot_bits - min(counts.size.bit_width() + bucket_bits_per_symbol, max_bucket_bits)
+  buckets = buckets_of(boundaries, bucket_shift)
+  Table { alphabet, frequencies, total, boundaries, buckets, bucket_shift }
+}
+
+pub Table<S> is Prediction {
+  Symbol = S
+
+  fn slots_of(self, symbol: S) -> Slots? {
+    index = try @alphabet.index_of(symbol)
+    (start, end) = (@boundaries[index], @boundaries[index + 1])
+    if start < end { Slots { start, end } } else { none }
+  }
+
+  fn symbol_at(self, slot: Slot) -> (S, Slots) {
+    bucket = @buckets[slot >> @bucket_shift]
+    index = index_at(@boundaries, slot, bucket.first, bucket.last)
+    (@alphabet.symbols()[index], Slots { start: @boundaries[index], end: @boundaries[index + 1] })
+  }
+}
+
+fn boundaries_of(frequencies: [Int], total: Total) -> List<Int> {
+  var boundaries: List<Int> = [0], units = 0
+  for frequency in frequencies {
+    units += frequency
+    boundaries.push(boundary(units, total))
+  }
+
+  boundaries
+}
+
+fn buckets_of(boundaries: [Int], shift: Int) -> List<Bucket> {
+  last_index = boundaries.size - 2
+  List.filled_by(1 << (slot_bits - shift), bucket => Bucket {
+    first: u32(index_at(boundaries, bucket << shift, 0, last_index)),
+    last: u32(index_at(boundaries, ((bucket + 1) << shift) - 1, 0, last_index)),
+  })
+}
+
+// The index of the symbol that has a slot, given that it's from `first` to `last`.
+fn index_at(boundaries: [Int], slot: Slot, first: Int, last: Int) -> Int {
+  var low = first, high = last
+  while low < high {
+    middle = (low + high + 1) / 2
+    if boundaries[middle] <= slot { low = middle } else { high = middle - 1 }
+  }
+
+  low
+}
