@@ -5,6 +5,7 @@
 pub module
 
 import system
+import ./src/adaptive
 import ./src/alphabet
 import ./src/choices
 import ./src/counts
@@ -19,12 +20,15 @@ pub type Total = slots.Total
 
 pub type Alphabet<S: Key + Copy + Owned> = alphabet.Alphabet<S>
 pub type Table<S: Key + Copy + Owned> = static_table.Table<S>
+pub type Adaptive<S: Key + Copy + Owned> = adaptive.Adaptive<S>
+pub type Learning = adaptive.Learning
 pub type Choices<S: Equal + Copy + Owned> = choices.Choices<S>
 
 pub type Encoder = encoding.Encoder
 pub type Decoder = decoding.Decoder
 
 pub type ModelError = counts.ModelError
+pub type UnknownSymbol = adaptive.UnknownSymbol
 pub type Impossible = encoding.Impossible
 pub type DecodeError = decoding.DecodeError
 
@@ -41,6 +45,25 @@ pub fn decode_static<S: Key + Copy + Owned>(
   max_symbols: Size = system.default_decode_limit,
 ) -> List<S> fails DecodeError {
   decode(bytes, (), _ => model, (edit _, _) => {}, max_symbols)
+}
+
+// Encodes under a copy of the model, which learns from each symbol.
+pub fn encode_adaptive<S: Key + Copy + Owned>(symbols: [S], take start: Adaptive<S>) -> List<u8>
+    fails Impossible {
+  encode(symbols, start, model => model, count_predicted)
+}
+
+// Undoes `encode_adaptive`.
+pub fn decode_adaptive<S: Key + Copy + Owned>(
+  bytes: [u8],
+  take start: Adaptive<S>,
+  max_symbols: Size = system.default_decode_limit,
+) -> List<S> fails DecodeError {
+  decode(bytes, start, model => model, count_predicted, max_symbols)
+}
+
+fn count_predicted<S: Key + Copy + Owned>(edit model: Adaptive<S>, symbol: S) {
+  model.update(symbol) catch _ { panic("a model only predicts the symbols in its alphabet") }
 }
 
 // Encodes under a model of your own, which begins in the state `start`. Before each symbol,

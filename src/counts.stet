@@ -10,6 +10,7 @@ pub type ModelError =
   | wrong_number_of_counts(expected: Int)
   | repeated_symbol(index: Int)
   | not_in_alphabet(position: Int)
+  | limit_too_low(needed: Int)
 
 ModelError is Shown {
   fn text(self) -> Text {
@@ -20,6 +21,7 @@ ModelError is Shown {
       :wrong_number_of_counts(expected) => "there should be {expected} counts, one for each symbol"
       :repeated_symbol(index) => "the symbol at index {index} is already in the alphabet"
       :not_in_alphabet(position) => "the symbol at position {position} isn't in the alphabet"
+      :limit_too_low(needed) => "this alphabet and increment need a limit of at least {needed}"
     }
   }
 }

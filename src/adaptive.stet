@@ -1,0 +1,74 @@
+import ./alphabet { Alphabet }
+import ./counts { ModelError, scale }
+import ./prediction { Prediction }
+import ./slots { Slot, Slots, Total, max_total, unit_at }
+import ./sum_tree { SumTree }
+
+// How an adaptive model learns. Each symbol that it sees adds `increment` to that symbol's count.
+// When the counts add up to more than `limit` they're all halved, rounding up. So a lower limit
+// forgets sooner, which suits data that drifts.
+pub data Learning { increment: Total = 16, limit: Total = max_total }
+
+// A model that counts the symbols that it has seen.
+pub type Adaptive<S: Key + Copy + Owned> {
+  pub readonly alphabet: Alphabet<S>,
+  learning: Learning,
+  tree: SumTree,
+}
+
+pub data UnknownSymbol {}
+
+UnknownSymbol is Shown {
+  fn text(self) -> Text { "the symbol isn't in the model's alphabet" }
+}
+
+// Starts every symbol with a count of 1.
+pub fn Adaptive.new(take alphabet: Alphabet<S>, learning: Learning = Learning {}) -> Adaptive<S>
+    fails ModelError {
+  ones = List.filled(alphabet.size(), 1)
+  Adaptive.with_counts(alphabet, ones, learning)
+}
+
+// Starts from a count for each symbol, in the alphabet's order. A count of 0 makes its symbol
+// impossible. Counts that add up to more than the limit are scaled down, but never to 0.
+pub fn Adaptive.with_counts(
+  take alphabet: Alphabet<S>,
+  counts: [Int],
+  learning: Learning = Learning {},
+) -> Adaptive<S> fails ModelError {
+  if counts.size != alphabet.size() { fail :wrong_number_of_counts(alphabet.size()) }
+
+  // With less room than this, the model could learn little, and would keep halving every count.
+  needed = 2 * (alphabet.size() + learning.increment)
+  if learning.limit < needed { fail :limit_too_low(needed) }
+  Adaptive { alphabet, learning, tree: SumTree.of(scale(counts, learning.limit)) }
+}
+
+// The counts as they are now, in the alphabet's order.
+pub fn Adaptive.frequencies(self) -> [Int] { @tree.counts()[..@alphabet.size()] }
+pub fn Adaptive.total(self) -> Total { @tree.total() }
+
+// Counts a symbol, which makes it possible if it wasn't.
+pub fn Adaptive.update(edit self, symbol: S) fails UnknownSymbol {
+  index = @alphabet.index_of(symbol) else fail UnknownSymbol {}
+  @tree.add(index, @learning.increment)
+  if @tree.total() > @learning.limit {
+    @tree = SumTree.of(@tree.counts().map(count => (count + 1) / 2))
+  }
+}
+
+pub Adaptive<S> is Prediction {
+  Symbol = S
+
+  fn slots_of(self, symbol: S) -> Slots? {
+    index = try @alphabet.index_of(symbol)
+    frequency = @tree.counts()[index]
+    if frequency == 0 { return none }
+    Slots.of_frequency(@tree.sum_before(index), frequency, @total())
+  }
+
+  fn symbol_at(self, slot: Slot) -> (S, Slots) {
+    (index, below) = @tree.find(unit_at(slot, @total()))
+    (@alphabet.symbols()[index], Slots.of_frequency(below, @tree.counts()[index], @total()))
+  }
+}
