@@ -21,7 +21,8 @@ pub inline fn push(state: State, slots: Slots, edit spilled: List<u16>) -> State
     kept >>= word_bits
   }
 
-  kept / size * slot_count + kept % size + slots.start
+  // This is kept / size * slot_count + kept % size + start, with one division.
+  kept / size * (slot_count - size) + kept + slots.start
 }
 
 // One of the slots of the symbol that's on top.
