@@ -1,0 +1,70 @@
+// A slow, obvious coder, written from README.md, that calls nothing of the package's.
+
+import random
+
+// What a model said of one symbol: its frequency, the sum of those before it, and the sum of all.
+pub data Odds { below: Int, frequency: Int, total: Int }
+
+fn odds_of(symbol: Int, frequencies: [Int]) -> Odds {
+  Odds {
+    below: frequencies[..symbol].sum(),
+    frequency: frequencies[symbol],
+    total: frequencies.sum(),
+  }
+}
+
+pub fn static_odds(symbols: [Int], frequencies: [Int]) -> List<Odds> {
+  symbols.map(symbol => odds_of(symbol, frequencies))
+}
+
+pub fn adaptive_odds(symbols: [Int], size: Size, increment: Int, limit: Int) -> List<Odds> {
+  var counts = List.filled(size, 1), message = List<Odds>()
+  for symbol in symbols {
+    message.push(odds_of(symbol, counts))
+    counts[symbol] += increment
+    if counts.sum() > limit { counts = counts.map(count => count.ceil_div(2)) }
+  }
+
+  message
+}
+
+pub fn encode(message: [Odds]) -> List<u8> {
+  var bytes = List<u8>(), count: Int = message.size
+  while count >= 128 {
+    bytes.push(u8(128 + count % 128))
+    count /= 128
+  }
+
+  bytes.push(u8(count))
+  for block in message.chunks(65_536) { bytes += encode_block(block) }
+  bytes
+}
+
+fn encode_block(block: [Odds]) -> List<u8> {
+  var x: i128 = 1 << 47, backward = List<u8>()
+  for odds in reverse block {
+    start = odds.below * (1 << 32) / odds.total
+    size = i128((odds.below + odds.frequency) * (1 << 32) / odds.total - start)
+    while x >= size * (1 << 31) {
+      backward.put_le16(u16(x % 65_536))
+      x /= 65_536
+    }
+
+    x = x / size * (1 << 32) + x % size + start
+  }
+
+  backward.put_le64(u64(x))
+  backward.reversed()
+}
+
+pub fn information_bits(message: [Odds]) -> F64 {
+  message.sum(odds => (F64(odds.total) / F64(odds.frequency)).log2())
+}
+
+pub fn numbers(size: Size) -> List<Int> { List.filled_by(size, i => i) }
+
+// Numbers below `size`, of which the smaller are likelier.
+pub fn skewed_sample(count: Size, size: Int) -> List<Int> {
+  var rng = random.new(7)
+  List.filled_by(count, _ => Int(rng.below(1 + rng.below(size))))
+}
