@@ -11,3 +11,17 @@ A block is coded from its last symbol to its first, beginning with `x = 2^47`. F
 2. Set x to `x / size * 2^32 + x % size + start`.
 
 The block is the final x in 8 bytes, followed by the spilled words, the latest first. Both are big-endian.
+
+## Overhead
+A symbol's information is log2(T / f) bits, where f is its frequency and T is the total, as the model had them just then. For n symbols, whatever the model and the symbols are:
+
+    output bits <= information + 88 + 0.007 * n
+
+If no total is over 65,536, then 0.0011 can replace 0.007. Here is where the bits go.
+
+| Cause | At most |
+|-|-|
+| The count, and the first block's state | 88 bits |
+| Each later block's state, and a count that's over three bytes | 0.00099 bits a symbol |
+| Rounding a frequency to whole slots | log2(1 + T / 2^32), which is under 0.00563 bits a symbol |
+| Rounding the state | log2(1 + 2^-15), which is under 0.00005 bits a symbol |
