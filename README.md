@@ -23,5 +23,5 @@ If no total is over 65,536, then 0.0011 can replace 0.007. Here is where the bit
 |-|-|
 | The count, and the first block's state | 88 bits |
 | Each later block's state, and a count that's over three bytes | 0.00099 bits a symbol |
-| Rounding a frequency to whole slots | log2(1 + T / 2^32), which is under 0.00563 bits a symbol |
+| Rounding a frequency to whole slots | log2(257/256), which is under 0.00563 bits a symbol |
 | Rounding the state | log2(1 + 2^-15), which is under 0.00005 bits a symbol |
