@@ -15,6 +15,8 @@ pub type Adaptive<S: Key + Copy + Owned> {
   learning: Learning,
   tree: SumTree,
 }
+  claim @tree.size == @alphabet.size() and 1 <= @tree.total() <= @learning.limit
+  claim 2 * (@alphabet.size() + @learning.increment) <= @learning.limit
 
 pub data UnknownSymbol {}
 
@@ -45,16 +47,29 @@ pub fn Adaptive.with_counts(
 }
 
 // The counts as they are now, in the alphabet's order.
-pub fn Adaptive.frequencies(self) -> [Int] { @tree.counts()[..@alphabet.size()] }
+pub fn Adaptive.frequencies(self) -> [Int] { @tree.counts() }
 pub fn Adaptive.total(self) -> Total { @tree.total() }
 
 // Counts a symbol, which makes it possible if it wasn't.
 pub fn Adaptive.update(edit self, symbol: S) fails UnknownSymbol {
+  claim succeeds == @alphabet.symbols().has(symbol)
+
+  // Halving never makes a possible symbol impossible.
+  claim every index, before in (old self).frequencies() {
+    if before > 0 { @frequencies()[index] > 0 }
+  }
+
+  claim never panics
+
   index = @alphabet.index_of(symbol) else fail UnknownSymbol {}
   @tree.add(index, @learning.increment)
-  if @tree.total() > @learning.limit {
-    @tree = SumTree.of(@tree.counts().map(count => (count + 1) / 2))
-  }
+  if @tree.total() > @learning.limit { @tree = SumTree.of(halved(@tree.counts())) }
+}
+
+fn halved(counts: [Int]) -> List<Int> {
+  claim 2 * result.sum() <= counts.sum() + counts.size
+
+  counts.map(count => count - count / 2)
 }
 
 pub Adaptive<S> is Prediction {

@@ -5,6 +5,9 @@ import ./counts { ModelError }
 pub type Alphabet<S: Key + Copy + Owned> { entries: Frozen<Entries<S>> }
 
 type Entries<S: Key + Copy + Owned> { symbols: List<S>, indexes: Map<S, Int> }
+  claim @indexes.size == @symbols.size
+  claim every index, symbol in @symbols { @indexes.get(symbol) == index }
+  claim every symbol, index in @indexes { 0 <= index < @symbols.size and @symbols[index] == symbol }
 
 // The order is part of the model, so the encoder and the decoder have to agree on it.
 pub fn Alphabet.of(take symbols: List<S>) -> Alphabet<S> fails ModelError {

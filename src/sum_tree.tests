@@ -7,7 +7,7 @@ test "a tree agrees with a plain list" (start: [u8], additions: [(Size, u8)]) {
   }
 
   expect tree.total() == counts.sum()
-  expect tree.counts()[..counts.size] == counts
+  expect tree.counts() == counts
   for index, count in counts {
     before = counts[..index].sum()
     expect tree.sum_before(index) == before
