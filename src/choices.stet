@@ -1,6 +1,6 @@
 import ./counts { ModelError, scale }
 import ./prediction { Prediction }
-import ./slots { Slot, Slots, Total, max_total, unit_at }
+import ./slots { Slot, Slots, Total, boundaries_rise, boundary_before, max_total, unit_at }
 
 // A prediction that's cheap to make and is used once, such as the legal moves in one position. It's
 // searched from the front, so put the likeliest symbols first. They only need `==`.
@@ -9,6 +9,8 @@ pub type Choices<S: Equal + Copy + Owned> {
   pub readonly frequencies: List<Int>,
   pub readonly total: Total,
 }
+  claim @frequencies.size == @symbols.size and @frequencies.sum() == @total
+  claim @frequencies.all(frequency => frequency >= 0)
 
 // Gives each symbol the count at the same index. Counts that add up to more than 2^24 are scaled
 // down. A symbol that's listed twice is coded by its first count above zero.
@@ -22,8 +24,18 @@ pub Choices<S> is Prediction {
   Symbol = S
 
   fn slots_of(self, symbol: S) -> Slots? {
+    claim if result is some(slots) {
+      any index in 0..@symbols.size {
+        @symbols[index] == symbol
+          and slots.start == boundary_before(@frequencies, index)
+          and slots.end == boundary_before(@frequencies, index + 1)
+      }
+    }
+
     var below = 0
     for index, frequency in @frequencies {
+      invariant below == @frequencies[..index].sum()
+
       if frequency > 0 and @symbols[index] == symbol {
         return Slots.of_frequency(below, frequency, @total)
       }
@@ -38,8 +50,21 @@ pub Choices<S> is Prediction {
     unit = unit_at(slot, @total)
     var index = 0, below = 0
     while below + @frequencies[index] <= unit {
+      invariant 0 <= index < @frequencies.size
+        and below == @frequencies[..index].sum()
+        and below <= unit
+
       below += @frequencies[index]
       index += 1
+    }
+
+    prove every other in 0..@symbols.size {
+      if boundary_before(@frequencies, other) <= slot < boundary_before(@frequencies, other + 1) {
+        other == index
+      }
+    } by {
+      if other < index { boundaries_rise(@frequencies, other + 1, index) }
+      if other > index { boundaries_rise(@frequencies, index + 1, other) }
     }
 
     (@symbols[index], Slots.of_frequency(below, @frequencies[index], @total))

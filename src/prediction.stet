@@ -5,11 +5,17 @@ import ./slots { Slot, Slots }
 // How likely each symbol is to come next. Only this package's types can be predictions, since a
 // message decodes only if the two members agree exactly.
 pub trait Prediction {
-  type Symbol: Owned
+  type Symbol: Equal + Owned
 
   // The symbol's slots, or none if it's impossible.
   internal slots_of(self, symbol: Self.Symbol) -> Slots? uses nothing
+    claim never panics
 
   // The symbol that a slot belongs to, and all of its slots.
   internal symbol_at(self, slot: Slot) -> (Self.Symbol, Slots) uses nothing
+    claim result.1.has(slot)
+    claim every symbol: Self.Symbol {
+      if @slots_of(symbol) is some(slots) and slots.has(slot) { result == (symbol, slots) }
+    }
+    claim never panics
 }

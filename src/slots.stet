@@ -43,3 +43,19 @@ pub fn unit_at(slot: Slot, total: Total) -> Int {
 
   ((slot + 1) * total - 1) >> slot_bits
 }
+
+// Where the slots of the symbol at an index start, and those of the one before it end.
+pub spec fn boundary_before(frequencies: [Int], index: Int) -> Int {
+  require 0 <= index <= frequencies.size, frequencies.sum() > 0
+
+  frequencies[..index].sum() * slot_count / frequencies.sum()
+}
+
+pub proof fn boundaries_rise(frequencies: [Int], low: Int, high: Int) {
+  require 0 <= low <= high <= frequencies.size
+  require frequencies.sum() > 0, frequencies.all(frequency => frequency >= 0)
+
+  claim 0 <= boundary_before(frequencies, low) <= boundary_before(frequencies, high) <= slot_count
+
+  prove 0 <= frequencies[..low].sum() <= frequencies[..high].sum() <= frequencies.sum()
+}

@@ -1,7 +1,7 @@
 import ./alphabet { Alphabet }
 import ./counts { ModelError, scale }
 import ./prediction { Prediction }
-import ./slots { Slot, Slots, Total, boundary, max_total, slot_bits }
+import ./slots { Slot, Slots, Total, boundary, max_total, slot_bits, slot_count }
 
 // With about 16 buckets for each symbol, most buckets lie within one symbol and need no search.
 const bucket_bits_per_symbol = 4
@@ -17,8 +17,16 @@ pub type Table<S: Key + Copy + Owned> {
   boundaries: List<Int>,
   // For each bucket of 2^bucket_shift slots, the first and last symbols that have any of them.
   buckets: List<Bucket>,
-  bucket_shift: Int,
+  bucket_shift: Shift,
 }
+  claim @frequencies.size == @alphabet.size() and @boundaries.size == @alphabet.size() + 1
+  claim divide_the_slots(@boundaries)
+  claim every index, frequency in @frequencies {
+    (frequency > 0) == (@boundaries[index] < @boundaries[index + 1])
+  }
+  claim are_buckets_of(@buckets, @boundaries, @bucket_shift)
+
+type Shift = Int where slot_bits - max_bucket_bits <= it <= slot_bits
 
 data Bucket { first: u32, last: u32 }
 
@@ -51,8 +59,25 @@ pub Table<S> is Prediction {
 }
 
 fn boundaries_of(frequencies: [Int], total: Total) -> List<Int> {
+  proved require frequencies.all(frequency => frequency >= 0) and frequencies.sum() == total
+
+  claim result.size == frequencies.size + 1 and divide_the_slots(result)
+  claim every index, frequency in frequencies {
+    (frequency > 0) == (result[index] < result[index + 1])
+  }
+
   var boundaries: List<Int> = [0], units = 0
-  for frequency in frequencies {
+  for index, frequency in frequencies {
+    invariant units == frequencies[..index].sum() and boundaries.size == index + 1
+    invariant boundaries[index] == units * slot_count / total
+    invariant every high in 0..=index {
+      every low in 0..=high { 0 <= boundaries[low] <= boundaries[high] }
+    }
+
+    invariant every done in 0..index {
+      (frequencies[done] > 0) == (boundaries[done] < boundaries[done + 1])
+    }
+
     units += frequency
     boundaries.push(boundary(units, total))
   }
@@ -60,7 +85,11 @@ fn boundaries_of(frequencies: [Int], total: Total) -> List<Int> {
   boundaries
 }
 
-fn buckets_of(boundaries: [Int], shift: Int) -> List<Bucket> {
+fn buckets_of(boundaries: [Int], shift: Shift) -> List<Bucket> {
+  proved require divide_the_slots(boundaries)
+
+  claim are_buckets_of(result, boundaries, shift)
+
   last_index = boundaries.size - 2
   List.filled_by(1 << (slot_bits - shift), bucket => Bucket {
     first: u32(index_at(boundaries, bucket << shift, 0, last_index)),
@@ -70,6 +99,15 @@ fn buckets_of(boundaries: [Int], shift: Int) -> List<Bucket> {
 
 // The index of the symbol that has a slot, given that it's from `first` to `last`.
 fn index_at(boundaries: [Int], slot: Slot, first: Int, last: Int) -> Int {
+  require 0 <= first <= last < boundaries.size - 1
+
+  claim first <= result <= last
+  claim if boundaries[first] <= slot < boundaries[last + 1] {
+    boundaries[result] <= slot < boundaries[result + 1]
+  }
+
+  claim never panics
+
   var low = first, high = last
   while low < high {
     middle = (low + high + 1) / 2
@@ -77,4 +115,21 @@ fn index_at(boundaries: [Int], slot: Slot, first: Int, last: Int) -> Int {
   }
 
   low
+}
+
+spec fn divide_the_slots(boundaries: [Int]) -> Bool {
+  boundaries.size >= 2
+    and boundaries[0] == 0
+    and boundaries[boundaries.size - 1] == slot_count
+    and every high in 0..boundaries.size {
+      every low in 0..=high { 0 <= boundaries[low] <= boundaries[high] <= slot_count }
+    }
+}
+
+spec fn are_buckets_of(buckets: [Bucket], boundaries: [Int], shift: Shift) -> Bool {
+  buckets.size == 1 << (slot_bits - shift) and every index, bucket in buckets {
+    bucket.first <= bucket.last < boundaries.size - 1
+      and boundaries[bucket.first] <= index << shift
+      and (index + 1) << shift <= boundaries[bucket.last + 1]
+  }
 }
