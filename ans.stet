@@ -32,6 +32,9 @@ pub type UnknownSymbol = adaptive.UnknownSymbol
 pub type Impossible = encoding.Impossible
 pub type DecodeError = decoding.DecodeError
 
+// Only claims mention this.
+pub type Slots = slots.Slots
+
 // Encodes every symbol under the same frequencies.
 pub fn encode_static<S: Key + Copy + Owned>(symbols: [S], model: Table<S>) -> List<u8>
     fails Impossible {

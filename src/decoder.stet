@@ -2,11 +2,9 @@
 
 import leb128
 import system
-import ./encoder { block_size }
+import ./format { block_size, state_size }
 import ./prediction { Prediction }
 import ./state { State, empty_state, pop, top_slot }
-
-const state_size = 8
 
 // Why bytes couldn't be decoded. Decoding with the wrong model looks just like damage.
 pub type DecodeError =

@@ -1,12 +1,12 @@
-// Writes a message: the number of symbols as a varint, and then a block for each 65,536 of them. A
-// block is its final state, followed by the words that it spilled, the latest first.
+// Writes a message, in the format that format.stet describes.
 
 import leb128
+import ./format {
+  all_blocks, block_bytes, block_size, block_state, block_words, message_bytes, one_more_block,
+}
 import ./prediction { Prediction }
 import ./slots { Slots }
-import ./state { State, empty_state, push }
-
-pub const block_size = 1 << 16
+import ./state { State, empty_state, latest_first, push }
 
 // The model gave no chance to the symbol at this position in the message, counting from 0.
 pub data Impossible { position: Int }
@@ -19,23 +19,48 @@ Impossible is Shown {
 
 // Encodes one symbol at a time, each under a prediction of its own, so a message can mix alphabets.
 // Decoding reverses the coder's steps, so symbols wait in `pending` and are then coded backward.
-pub type Encoder { count: Size, pending: List<Slots>, blocks: List<u8> }
+pub type Encoder {
+  count: Size,
+  pending: List<Slots>,
+  blocks: List<u8>,
+  coded: ProofOnly<List<Slots>>,
+}
+  claim @count == @coded.size + @pending.size and @pending.size < block_size
+  claim @coded.size % block_size == 0 and @blocks == all_blocks(@coded)
 
-pub fn Encoder.new() -> Encoder { Encoder { count: 0, pending: [], blocks: [] } }
+// The slots of every symbol that has been put.
+pub spec fn Encoder.message(self) -> [Slots] { @coded + @pending }
+
+pub fn Encoder.new() -> Encoder {
+  claim result.message().is_empty()
+
+  Encoder { count: 0, pending: [], blocks: [], coded: proof_only([]) }
+}
 
 // Adds a symbol to the message. If it's impossible, this fails and leaves the message as it was.
 pub fn Encoder.put<P: Prediction>(edit self, prediction: P, symbol: P.Symbol) fails Impossible {
+  claim match prediction.slots_of(symbol) {
+    some(added) => succeeds and @message() == (old self).message() + [added]
+    none => fails and identical(self, old self)
+  }
+
   slots = prediction.slots_of(symbol) else fail Impossible { position: @count }
   @pending.push(slots)
   @count += 1
   if @pending.size == block_size {
     write_block(edit @blocks, @pending)
+    proof one_more_block(@coded, @pending)
+    @coded = proof_only(@coded + @pending)
     @pending.clear()
   }
 }
 
 // Returns the message's bytes.
 pub fn Encoder.finish(self) -> List<u8> {
+  claim result == message_bytes(@message()) by {
+    if not @pending.is_empty() { one_more_block(@coded, @pending) }
+  }
+
   var bytes = List<u8>()
   leb128.put(edit bytes, u64(@count))
   bytes.extend(@blocks)
@@ -44,8 +69,20 @@ pub fn Encoder.finish(self) -> List<u8> {
 }
 
 fn write_block(edit bytes: List<u8>, block: [Slots]) {
+  claim bytes == old bytes + block_bytes(block)
+
   var state: State = empty_state, spilled = List<u16>()
-  for slots in reverse block { state = push(state, slots, edit spilled) }
+  for at, slots in reverse block {
+    invariant state == block_state(block[at..])
+      and latest_first(spilled) == block_words(block[at..])
+
+    state = push(state, slots, edit spilled)
+  }
+
   bytes.put_be64(u64(state))
-  for word in reverse spilled { bytes.put_be16(word) }
+  for at, word in reverse spilled {
+    invariant bytes + latest_first(spilled[..at]) == old bytes + block_bytes(block)
+
+    bytes.put_be16(word)
+  }
 }
