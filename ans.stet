@@ -16,6 +16,7 @@ import ./src/slots
 import ./src/static_table
 
 pub trait Prediction = prediction.Prediction
+pub type Slots = slots.Slots
 pub type Total = slots.Total
 
 pub type Alphabet<S: Key + Copy + Owned> = alphabet.Alphabet<S>
@@ -31,9 +32,6 @@ pub type ModelError = counts.ModelError
 pub type UnknownSymbol = adaptive.UnknownSymbol
 pub type Impossible = encoding.Impossible
 pub type DecodeError = decoding.DecodeError
-
-// Only claims mention this.
-pub type Slots = slots.Slots
 
 // Encodes every symbol under the same frequencies.
 pub fn encode_static<S: Key + Copy + Owned>(symbols: [S], model: Table<S>) -> List<u8>

@@ -34,6 +34,14 @@ pub spec fn block_words(block: [Slots]) -> [u8] {
   spilled_bytes(block_state(block[1..]), block[0]) + block_words(block[1..])
 }
 
+// The bytes that a decoder has yet to read, if `message` is what's still to come, and the first
+// `left` of those symbols are in a block whose state it has already read.
+pub spec fn unread_bytes(message: [Slots], left: Int) -> [u8] {
+  require 0 <= left <= message.size
+
+  block_words(message[..left]) + all_blocks(message[left..])
+}
+
 pub proof fn one_more_block(message: [Slots], block: [Slots]) {
   require message.size % block_size == 0, 1 <= block.size <= block_size
 

@@ -7,9 +7,10 @@ import ./slots { Slot, Slots }
 pub trait Prediction {
   type Symbol: Equal + Owned
 
-  // The symbol's slots, or none if it's impossible.
-  internal slots_of(self, symbol: Self.Symbol) -> Slots? uses nothing
+  // The symbol's share of the 2^32 slots, or none if it's impossible.
+  slots_of(self, symbol: Self.Symbol) -> Slots? uses nothing
     claim never panics
+    claim terminates
 
   // The symbol that a slot belongs to, and all of its slots.
   internal symbol_at(self, slot: Slot) -> (Self.Symbol, Slots) uses nothing
@@ -18,4 +19,5 @@ pub trait Prediction {
       if @slots_of(symbol) is some(slots) and slots.has(slot) { result == (symbol, slots) }
     }
     claim never panics
+    claim terminates
 }

@@ -38,10 +38,34 @@ pub fn top_slot(state: State) -> Slot { state % slot_count }
 // Undoes a push, given the slots of the symbol on top. It reads the spilled words from `bytes`, the
 // latest first, and moves `at` past them. It returns none if they run out.
 pub inline fn pop(state: State, slots: Slots, bytes: [u8], edit at: Size) -> State? {
-  require slots.has(top_slot(state))
+  require slots.has(top_slot(state)), at <= bytes.size
+
+  claim at <= bytes.size
+  claim every earlier: State {
+    if state == pushed(earlier, slots)
+        and spilled_bytes(earlier, slots).is_prefix_of(bytes[old at..]) {
+      result == earlier and at == old at + spilled_bytes(earlier, slots).size
+    }
+  }
 
   var kept = (state >> slot_bits) * slots.size() + (top_slot(state) - slots.start)
+  spec first = kept
+  prove every earlier: State {
+    if state == pushed(earlier, slots) and spilled_bytes(earlier, slots).is_prefix_of(bytes[at..]) {
+      refilled(kept, bytes, at) is some(done)
+        and done.0 == earlier
+        and done.1 == at + spilled_bytes(earlier, slots).size
+    }
+  } by {
+    push_is_reversible(earlier, slots)
+    refilling_undoes_spilling(earlier, slots, bytes, at)
+  }
+
   while kept < empty_state {
+    invariant 0 <= kept
+      and at <= bytes.size
+      and refilled(kept, bytes, at) == refilled(first, bytes, old at)
+
     kept = (kept << word_bits) + Int(try bytes.be16(at))
     at += 2
   }
@@ -77,4 +101,39 @@ spec fn must_spill(state: Int, slots: Slots) -> Bool { state >= (slots.end - slo
 pub spec fn latest_first(words: [u16]) -> [u8] {
   last = words.last() else return []
   big_endian_bytes(Int(last), 2) + latest_first(words[..words.size - 1])
+}
+
+// The state and the position after a pop has read as many words as it needs.
+spec fn refilled(kept: Int, bytes: [u8], at: Int) -> (Int, Int)? {
+  decreases bytes.size - at
+
+  if kept >= empty_state { return (kept, at) }
+  if at < 0 or at + 2 > bytes.size { return none }
+  refilled(kept * 0x1_0000 + bytes[at] * 0x100 + bytes[at + 1], bytes, at + 2)
+}
+
+pub proof fn push_is_reversible(state: State, slots: Slots) {
+  spec after = pushed(state, slots)
+  spec size = slots.end - slots.start
+
+  claim slots.has(after % slot_count)
+  claim after / slot_count * size + after % slot_count - slots.start == kept_part(state, slots)
+
+  prove after / slot_count == kept_part(state, slots) / size
+}
+
+proof fn refilling_undoes_spilling(state: Int, slots: Slots, bytes: [u8], at: Int) {
+  require 0 <= state < 1 << 63, 0 <= at <= bytes.size
+  require spilled_bytes(state, slots).is_prefix_of(bytes[at..])
+  decreases state
+
+  claim refilled(kept_part(state, slots), bytes, at)
+    == refilled(state, bytes, at + spilled_bytes(state, slots).size)
+
+  if must_spill(state, slots) {
+    refilling_undoes_spilling(state / 0x1_0000, slots, bytes, at)
+    word_at = at + spilled_bytes(state / 0x1_0000, slots).size
+    prove bytes[word_at..word_at + 2] == big_endian_bytes(state % 0x1_0000, 2)
+    prove bytes[word_at] * 0x100 + bytes[word_at + 1] == state % 0x1_0000
+  }
 }

@@ -1,0 +1,50 @@
+// Laws that involve several calls. This file is only here for its proofs, and users can't import
+// it.
+
+import ./ans { Adaptive, Choices, Decoder, Encoder, Prediction, Table }
+
+// Possible symbols read back, and leave the bytes that follow them. Each has a prediction of its
+// own, so this covers any model that makes the same predictions in both directions.
+fn reads_back<P: Prediction>(symbols: [P.Symbol], predictions: [P], after: [u8]) -> Bool {
+  require predictions.size == symbols.size
+
+  claim succeeds == every i in 0..symbols.size { predictions[i].slots_of(symbols[i]) is not none }
+  claim if succeeds { result }
+
+  var encoder = Encoder.new()
+  for i, symbol in symbols {
+    invariant encoder.message().size == i
+    invariant every done in 0..i {
+      predictions[done].slots_of(symbols[done]) == encoder.message()[done]
+    }
+
+    encoder.put(predictions[i], symbol)
+  }
+
+  bytes = encoder.finish() + after
+  var decoder = Decoder.new(bytes)
+  for i, symbol in symbols {
+    invariant decoder.holds(encoder.message()[i..], after)
+
+    if decoder.next(predictions[i]) != symbol { return false }
+  }
+
+  if after.is_empty() { decoder.finish() }
+  decoder.remaining == 0 and decoder.rest() == after
+}
+
+pub fn each_kind_reads_back(
+  symbols: [Int],
+  tables: [Table<Int>],
+  learners: [Adaptive<Int>],
+  choices: [Choices<Int>],
+  after: [u8],
+) -> Bool {
+  require tables.size == symbols.size, learners.size == symbols.size, choices.size == symbols.size
+
+  claim if succeeds { result }
+
+  reads_back(symbols, tables, after)
+    and reads_back(symbols, learners, after)
+    and reads_back(symbols, choices, after)
+}
