@@ -45,6 +45,9 @@ pub fn decode_static<S: Key + Copy + Owned>(
   model: Table<S>,
   max_symbols: Size = system.default_decode_limit,
 ) -> List<S> fails DecodeError {
+  claim never panics
+  claim terminates
+
   decode(bytes, (), _ => model, (edit _, _) => {}, max_symbols)
 }
 
@@ -60,6 +63,9 @@ pub fn decode_adaptive<S: Key + Copy + Owned>(
   take start: Adaptive<S>,
   max_symbols: Size = system.default_decode_limit,
 ) -> List<S> fails DecodeError {
+  claim never panics
+  claim terminates
+
   decode(bytes, start, model => model, count_predicted, max_symbols)
 }
 

@@ -1,7 +1,7 @@
 // Laws that involve several calls. This file is only here for its proofs, and users can't import
 // it.
 
-import ./ans { Adaptive, Choices, Decoder, Encoder, Prediction, Table }
+import ./ans { Adaptive, Alphabet, Choices, Decoder, Encoder, Prediction, Table }
 
 // Possible symbols read back, and leave the bytes that follow them. Each has a prediction of its
 // own, so this covers any model that makes the same predictions in both directions.
@@ -47,4 +47,33 @@ pub fn each_kind_reads_back(
   reads_back(symbols, tables, after)
     and reads_back(symbols, learners, after)
     and reads_back(symbols, choices, after)
+}
+
+// Each kind of model starts by refusing just the symbols that weren't given a count above zero,
+// however large the other counts are.
+pub fn is_accepted_by_each_kind(
+  alphabet: Alphabet<Int>,
+  counts: [Int],
+  learning: ans.Learning,
+  symbol: Int,
+) -> (Bool, Bool, Bool) {
+  spec is_counted = any i in 0..alphabet.size() {
+    alphabet.symbols()[i] == symbol and counts.get(i) is some(count) and count > 0
+  }
+
+  claim if succeeds { result.0 == is_counted }
+  claim if succeeds { result.1 == is_counted }
+  claim if succeeds { result.2 == is_counted }
+
+  (
+    accepts(Table.new(alphabet, counts), symbol),
+    accepts(Adaptive.with_counts(alphabet, counts, learning), symbol),
+    accepts(Choices.new(copy alphabet.symbols(), counts), symbol),
+  )
+}
+
+fn accepts<P: Prediction>(prediction: P, symbol: P.Symbol) -> Bool {
+  var encoder = Encoder.new()
+  encoder.put(prediction, symbol) catch _ { return false }
+  true
 }

@@ -24,6 +24,8 @@ pub Choices<S> is Prediction {
   Symbol = S
 
   fn slots_of(self, symbol: S) -> Slots? {
+    claim (result is not none)
+      == any index in 0..@symbols.size { @symbols[index] == symbol and @frequencies[index] > 0 }
     claim if result is some(slots) {
       any index in 0..@symbols.size {
         @symbols[index] == symbol

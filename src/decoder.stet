@@ -45,6 +45,7 @@ pub spec fn Decoder.holds(self, message: [Slots], after: [u8]) -> Bool {
 // `max_symbols` if you don't trust them.
 pub fn Decoder.new(bytes: [u8], max_symbols: Size = system.default_decode_limit) -> Decoder
     fails DecodeError {
+  // Whatever the encoder writes is accepted.
   claim every message: List<Slots> {
     every after: List<u8> {
       if bytes == message_bytes(message) + after and message.size <= max_symbols {
@@ -79,6 +80,7 @@ pub fn Decoder.new(bytes: [u8], max_symbols: Size = system.default_decode_limit)
 // Returns the next symbol, given the prediction that it was encoded under. A failure leaves the
 // decoder where it was. Damage may go unnoticed until the end of a block, or altogether.
 pub fn Decoder.next<P: Prediction>(edit self, prediction: P) -> P.Symbol fails DecodeError {
+  // It returns the symbol that has the slots which the encoder was given.
   claim every message: List<Slots> {
     every after: List<u8> {
       every expected: P.Symbol {
@@ -93,6 +95,7 @@ pub fn Decoder.next<P: Prediction>(edit self, prediction: P) -> P.Symbol fails D
 
   claim if fails { identical(self, old self) }
   claim never panics
+  claim terminates
 
   if @remaining == 0 { fail :no_more_symbols }
   var at = @at, state = @state, left_in_block = @left_in_block
