@@ -1,7 +1,7 @@
 import ./alphabet { Alphabet }
 import ./counts { ModelError, scale }
 import ./prediction { Prediction }
-import ./slots { Slot, Slots, Total, max_total, unit_at }
+import ./slots { Slot, Slots, Total, is_fair_share, max_total, unit_at }
 import ./sum_tree { SumTree }
 
 // How an adaptive model learns. Each symbol that it sees adds `increment` to that symbol's count.
@@ -76,6 +76,11 @@ pub Adaptive<S> is Prediction {
   Symbol = S
 
   fn slots_of(self, symbol: S) -> Slots? {
+    claim if result is some(slots) {
+      @alphabet.index_of(symbol) is some(at)
+        and is_fair_share(slots.size(), @frequencies()[at], @frequencies().sum())
+    }
+
     index = try @alphabet.index_of(symbol)
     frequency = @tree.counts()[index]
     if frequency == 0 { return none }

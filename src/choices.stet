@@ -1,6 +1,8 @@
 import ./counts { ModelError, scale }
 import ./prediction { Prediction }
-import ./slots { Slot, Slots, Total, boundaries_rise, boundary_before, max_total, unit_at }
+import ./slots {
+  Slot, Slots, Total, boundaries_rise, boundary_before, is_fair_share, max_total, unit_at,
+}
 
 // A prediction that's cheap to make and is used once, such as the legal moves in one position. It's
 // searched from the front, so put the likeliest symbols first. They only need `==`.
@@ -29,6 +31,8 @@ pub Choices<S> is Prediction {
     claim if result is some(slots) {
       any index in 0..@symbols.size {
         @symbols[index] == symbol
+          and @frequencies[index] > 0
+          and is_fair_share(slots.size(), @frequencies[index], @total)
           and slots.start == boundary_before(@frequencies, index)
           and slots.end == boundary_before(@frequencies, index + 1)
       }

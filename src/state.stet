@@ -83,7 +83,7 @@ pub spec fn pushed(state: State, slots: Slots) -> State {
 }
 
 // What's left of a state once it has made room for a symbol.
-spec fn kept_part(state: Int, slots: Slots) -> Int {
+pub spec fn kept_part(state: Int, slots: Slots) -> Int {
   claim result <= state and not must_spill(result, slots)
   claim if state >= (slots.end - slots.start) << 15 { result >= (slots.end - slots.start) << 15 }
 

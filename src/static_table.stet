@@ -1,7 +1,7 @@
 import ./alphabet { Alphabet }
 import ./counts { ModelError, scale }
 import ./prediction { Prediction }
-import ./slots { Slot, Slots, Total, boundary, max_total, slot_bits, slot_count }
+import ./slots { Slot, Slots, Total, boundary, is_fair_share, max_total, slot_bits, slot_count }
 
 // With about 16 buckets for each symbol, most buckets lie within one symbol and need no search.
 const bucket_bits_per_symbol = 4
@@ -20,9 +20,11 @@ pub type Table<S: Key + Copy + Owned> {
   bucket_shift: Shift,
 }
   claim @frequencies.size == @alphabet.size() and @boundaries.size == @alphabet.size() + 1
+  claim @total == @frequencies.sum()
   claim divide_the_slots(@boundaries)
   claim every index, frequency in @frequencies {
     (frequency > 0) == (@boundaries[index] < @boundaries[index + 1])
+      and is_fair_share(@boundaries[index + 1] - @boundaries[index], frequency, @total)
   }
   claim are_buckets_of(@buckets, @boundaries, @bucket_shift)
 
@@ -46,6 +48,11 @@ pub Table<S> is Prediction {
   Symbol = S
 
   fn slots_of(self, symbol: S) -> Slots? {
+    claim if result is some(slots) {
+      @alphabet.index_of(symbol) is some(at)
+        and is_fair_share(slots.size(), @frequencies[at], @total)
+    }
+
     index = try @alphabet.index_of(symbol)
     (start, end) = (@boundaries[index], @boundaries[index + 1])
     if start < end { Slots { start, end } } else { none }
@@ -64,6 +71,7 @@ fn boundaries_of(frequencies: [Int], total: Total) -> List<Int> {
   claim result.size == frequencies.size + 1 and divide_the_slots(result)
   claim every index, frequency in frequencies {
     (frequency > 0) == (result[index] < result[index + 1])
+      and is_fair_share(result[index + 1] - result[index], frequency, total)
   }
 
   var boundaries: List<Int> = [0], units = 0
@@ -76,6 +84,7 @@ fn boundaries_of(frequencies: [Int], total: Total) -> List<Int> {
 
     invariant every done in 0..index {
       (frequencies[done] > 0) == (boundaries[done] < boundaries[done + 1])
+        and is_fair_share(boundaries[done + 1] - boundaries[done], frequencies[done], total)
     }
 
     units += frequency
