@@ -1,7 +1,9 @@
 // Laws that involve several calls. This file is only here for its proofs, and users can't import
 // it.
 
+import leb128
 import ./ans { Adaptive, Alphabet, Choices, Decoder, Encoder, Prediction, Table }
+import ./src/overhead
 
 // Possible symbols read back, and leave the bytes that follow them. Each has a prediction of its
 // own, so this covers any model that makes the same predictions in both directions.
@@ -76,4 +78,18 @@ fn accepts<P: Prediction>(prediction: P, symbol: P.Symbol) -> Bool {
   var encoder = Encoder.new()
   encoder.put(prediction, symbol) catch _ { return false }
   true
+}
+
+// Apart from the count and 8 bytes a block, a symbol with `size` slots takes at most
+// log2((2^32 + 2^17) / size) bits of an encoder's output.
+pub fn finished_size(encoder: Encoder) -> Size {
+  spec count = encoder.message().size
+  spec framing = leb128.encoding(count).size + 8 * count.ceil_div(65_536)
+
+  claim Int(256).power(result - framing) * overhead.weight(encoder.message())
+      <= Int(0x1_0002_0000).power(count) by {
+    overhead.blocks_are_short(encoder.message())
+  }
+
+  encoder.finish().size
 }

@@ -36,7 +36,7 @@ pub proof fn blocks_are_short(message: [Slots]) {
 }
 
 // The message's probability, times 2^32 for each symbol.
-spec fn weight(message: [Slots]) -> Int {
+pub spec fn weight(message: [Slots]) -> Int {
   claim result >= 1
 
   if message.is_empty() { 1 } else { (message[0].end - message[0].start) * weight(message[1..]) }
