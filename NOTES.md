@@ -11,3 +11,12 @@
 4. A symbol that I gave a count can always be encoded, however the counts are scaled or halved.
 5. If my model calls a symbol impossible, I'm told so, and get no bytes for it.
 6. No bytes, however damaged, crash the decoder.
+
+## Other rules
+- Counts that are over the limit scale to `1 + count * (limit - possible symbols) / total`, rounded down, and 0 stays 0. Stored messages depend on this.
+- An adaptive model starts each count at 1, adds 16 for each symbol, and halves all counts, rounding up, once their total is over 2^24. Stored messages depend on these defaults too.
+- An adaptive model is refused if its limit is under twice the sum of its alphabet's size and its increment.
+- Calling an adaptive model's `update` on a symbol whose count is 0 makes that symbol possible. On one outside the alphabet, it fails.
+- An Alphabet refuses a repeated symbol. Choices accepts one, and codes it by its first count above zero.
+- Symbols are matched by `==`. So in Choices, -0.0 decodes as the 0.0 that was listed, and NaN is impossible.
+- The `decode` functions refuse bytes that follow the message. A Decoder leaves them in `rest()`.

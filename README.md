@@ -1,16 +1,71 @@
 # ans
-A Stet package that packs symbols of any type into bytes, by the range variant of asymmetric numeral systems (rANS).
+A Stet package that packs symbols of any type into bytes, by the range variant of asymmetric numeral systems (rANS). You bring a model of how likely each symbol is, and the likelier ones take fewer bits.
 
-## The format
-A message is its number of symbols, as a LEB128 varint, and then a block for each 65,536 of them, of which the last may be shorter. It holds no model and no checksum.
+Add it with `stet add DIR you/ans`, where DIR is this folder.
 
-Say that a prediction's frequencies add up to T, a symbol's is f, and those before it add up to c. The symbol has the slots from `start = c * 2^32 / T` up to `(c + f) * 2^32 / T`, and `size` is the number of them. All division rounds down.
+```stet
+import you/ans { Adaptive, Alphabet, Table }
 
-A block is coded from its last symbol to its first, beginning with `x = 2^47`. For each symbol:
-1. While `x >= size * 2^31`, spill the low 16 bits of x, and shift them out.
-2. Set x to `x / size * 2^32 + x % size + start`.
+type Weather = sun | rain | snow
 
-The block is the final x in 8 bytes, followed by the spilled words, the latest first. Both are big-endian.
+fn main() {
+  alphabet = Alphabet<Weather>.of([:sun, :rain, :snow])
+  days = List.filled_by(1000, day => if day % 10 == 0 { Weather.rain } else { Weather.sun })
+
+  climate = Table.new(alphabet, [90, 9, 1])
+  packed = ans.encode_static(days, climate)
+  unpacked = ans.decode_static(packed, climate, max_symbols: 1000)
+  Console.print("{packed.size} {unpacked == days}")  // 70 true
+
+  learner = Adaptive.new(alphabet)
+  learned = ans.encode_adaptive(days, learner)
+  relearned = ans.decode_adaptive(learned, learner, max_symbols: 1000)
+  Console.print("{learned.size} {relearned == days}")  // 68 true
+}
+```
+
+- Decode with the same starting model. The bytes say how many symbols there are, but don't hold the model.
+- Pass `max_symbols` for bytes that you don't trust, since 8 bytes can hold 65,536 symbols.
+- Damage usually fails with a `DecodeError`, but may give wrong symbols. Add a checksum if you need to know.
+- Encoding a symbol that the model rules out fails with `Impossible`, which has its position.
+
+## Models
+| Model | Made by | Coded by |
+|-|-|-|
+| Fixed frequencies | `Table.new(alphabet, counts)`. `alphabet.count(sample)` finds counts, and `frequencies` is what to store | `encode_static`, `decode_static` |
+| Counts that learn | `Adaptive.new(alphabet)` or `Adaptive.with_counts(alphabet, counts)`. Both also take a `Learning { increment, limit }` | `encode_adaptive`, `decode_adaptive` |
+| Your own, which picks a Table, an Adaptive or Choices that it keeps | A state, `predict` and `update` | `encode`, `decode` |
+| Your own, which works out new counts for each symbol | The same, where `predict` returns `Choices.new(symbols, counts)` | `encode_choices`, `decode_choices` |
+
+This model predicts each byte from the one before it.
+
+```stet
+import you/ans { Adaptive, Alphabet }
+
+type Pairs { after: List<Adaptive<u8>>, last: u8 = 0 }
+
+fn Pairs.predict(self) -> read Adaptive<u8> { @after[@last] }
+
+fn Pairs.update(edit self, byte: u8) {
+  @after[@last].update(byte)
+  @last = byte
+}
+
+fn main() {
+  alphabet = Alphabet.of(List.filled_by(256, i => u8(i)))
+  start = Pairs { after: List.filled(256, Adaptive.new(alphabet)) }
+  text = "to be or not to be ".repeat(100)
+  packed = ans.encode(text.bytes, start, Pairs.predict, Pairs.update)
+  unpacked = ans.decode(packed, start, Pairs.predict, Pairs.update, max_symbols: 10_000)
+  Console.print("{packed.size} {unpacked == text.bytes}")  // 346 true
+}
+```
+
+`Encoder` and `Decoder` work a symbol at a time. Use them to mix alphabets in one message, to carry a model on to the next message, or to read a message that other bytes follow. demo/main.stet packs a picture's residuals and a game's ranked moves.
+
+An Alphabet's symbols have to work as a Map's keys, while those of Choices only need `==`. Counts that add up to more than 2^24 are scaled down, but never to zero. So up to 2^24 symbols can be possible at once, or just under 2^23 in an adaptive model.
+
+With 256 symbols, bench/main.stet takes about 15 ns to encode one under a table and 10 ns to decode it, on one Xeon core. An adaptive model takes about 40 and 55 ns.
 
 ## Overhead
 A symbol's information is log2(T / f) bits, where f is its frequency and T is the total, as the model had them just then. For n symbols, whatever the model and the symbols are:
@@ -25,3 +80,27 @@ If no total is over 65,536, then 0.0011 can replace 0.007. Here is where the bit
 | Each later block's state, and a count that's over three bytes | 0.00099 bits a symbol |
 | Rounding a frequency to whole slots | log2(257/256), which is under 0.00563 bits a symbol |
 | Rounding the state | log2(1 + 2^-15), which is under 0.00005 bits a symbol |
+
+## The format
+A message is its number of symbols, as a LEB128 varint, and then a block for each 65,536 of them, of which the last may be shorter. It holds no model and no checksum.
+
+Say that a prediction's frequencies add up to T, a symbol's is f, and those before it add up to c. The symbol has the slots from `start = c * 2^32 / T` up to `(c + f) * 2^32 / T`, and `size` is the number of them. All division rounds down.
+
+A block is coded from its last symbol to its first, beginning with `x = 2^47`. For each symbol:
+1. While `x >= size * 2^31`, spill the low 16 bits of x, and shift them out.
+2. Set x to `x / size * 2^32 + x % size + start`.
+
+The block is the final x in 8 bytes, followed by the spilled words, the latest first. Both are big-endian.
+
+## What's proved, and what's tested
+These are proved for all three kinds of prediction, with Int as the type of symbol.
+- A Decoder returns the symbols that an Encoder was given, if it gets the same prediction for each (proved.stet).
+- Scaling and halving never make a possible symbol impossible. A new model refuses just the symbols that weren't given a count above zero, and a refusal leaves the Encoder as it was.
+- No bytes make `decode_static`, `decode_adaptive`, `Decoder.new` or `Decoder.next` panic, unless memory runs out. Your own `predict` and `update` are up to you.
+- The two kinds of rounding cost no more than the table above says (src/overhead.stet and `is_fair_share`).
+
+These are only tested.
+- The round trip through the eight `encode` and `decode` functions, which are short loops around an Encoder or a Decoder, and with other types of symbol.
+- The overhead formula as a whole, and its smaller figure for small totals.
+- That scaled counts keep their proportions, and that an adaptive model learns as `Learning` says.
+- That the bytes follow the format above, by a plain second coder and by fixed samples. The package uses only integers, but the tests have run on just one kind of machine.
