@@ -57,15 +57,6 @@ pub fn Decoder.new(bytes: [u8], max_symbols: Size = system.default_decode_limit)
   claim if succeeds { result.remaining <= max_symbols }
   claim never panics
 
-  prove every message: List<Slots> {
-    if leb128.encoding(message.size).is_prefix_of(bytes) {
-      leb128.end(bytes, 0) == leb128.encoding(message.size).size
-        and leb128.first(bytes) == message.size
-    }
-  } by {
-    leb128.reads_back(bytes, u64(message.size))
-  }
-
   var at = 0
   number = leb128.read(bytes, edit at) else {
     fail if bytes.size < leb128.max_size { :truncated } else { :damaged }
@@ -122,16 +113,6 @@ pub fn Decoder.next<P: Prediction>(edit self, prediction: P) -> P.Symbol fails D
   }
 
   (symbol, slots) = prediction.symbol_at(top_slot(state))
-  prove every message: List<Slots> {
-    every after: List<u8> {
-      every expected: P.Symbol {
-        if @holds(message, after) and prediction.slots_of(expected) == message[0] {
-          slots == message[0] and symbol == expected
-        }
-      }
-    }
-  }
-
   state = pop(state, slots, @bytes, edit at) else fail :truncated
   if left_in_block == 1 and state != empty_state { fail :damaged }
   (@at, @state, @left_in_block) = (at, state, left_in_block - 1)
@@ -185,7 +166,6 @@ proof fn block_start(bytes: [u8], at: Int, state: Int, message: [Slots], after: 
   left = min(message.size, block_size)
   head = big_endian_bytes(block_state(message[..left]), state_size)
   prove bytes[at..] == head + unread_bytes(message, left) + after
-  prove bytes[at..at + state_size] == head
 }
 
 proof fn first_symbol(rest: [u8], state: Int, left: Int, message: [Slots], after: [u8]) {
@@ -193,9 +173,6 @@ proof fn first_symbol(rest: [u8], state: Int, left: Int, message: [Slots], after
 
   claim can_pop(rest, state, left, message, after)
 
-  earlier = block_state(message[1..left])
-  push_is_reversible(earlier, message[0])
-  prove message[..left][1..] == message[1..left] and message[1..][..left - 1] == message[1..left]
-  prove message[1..][left - 1..] == message[left..]
-  prove rest == spilled_bytes(earlier, message[0]) + unread_bytes(message[1..], left - 1) + after
+  // The first symbol was pushed last, onto the state of the rest of its block.
+  push_is_reversible(block_state(message[1..left]), message[0])
 }

@@ -47,9 +47,5 @@ pub proof fn one_more_block(message: [Slots], block: [Slots]) {
 
   claim all_blocks(message + block) == all_blocks(message) + block_bytes(block)
 
-  if not message.is_empty() {
-    one_more_block(message[block_size..], block)
-    prove (message + block)[..block_size] == message[..block_size]
-    prove (message + block)[block_size..] == message[block_size..] + block
-  }
+  if not message.is_empty() { one_more_block(message[block_size..], block) }
 }

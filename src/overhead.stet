@@ -26,12 +26,6 @@ pub proof fn blocks_are_short(message: [Slots]) {
     weights_multiply(message, size)
     power_of_sum(byte_values, block_bytes, word_bytes - block_bytes)
     power_of_sum(padded_slot_count, block.size, rest.size)
-    products_are_ordered(
-      byte_values.power(block_bytes) * weight(block),
-      padded_slot_count.power(block.size),
-      byte_values.power(word_bytes - block_bytes) * weight(rest),
-      padded_slot_count.power(rest.size),
-    )
   }
 }
 
@@ -47,8 +41,6 @@ proof fn words_are_short(block: [Slots]) {
     <= padded_slot_count.power(block.size)
 
   block_grows_slowly(block)
-  spec words = byte_values.power(block_words(block).size) * weight(block)
-  products_are_ordered(empty_state, block_state(block), words, words)
 }
 
 proof fn block_grows_slowly(block: [Slots]) {
@@ -77,12 +69,7 @@ proof fn push_grows_slowly(state: State, slots: Slots) {
     <= state * padded_slot_count
 
   spilled = spilled_bytes(state, slots).size
-  prove spilled == 0 or spilled == 2 or spilled == 4 by { unfold spilled_bytes(state, slots) 4 }
-  prove byte_values.power(2) == 1 << 16 and byte_values.power(4) == 1 << 32
-  prove kept_part(state, slots) * byte_values.power(spilled) <= state by {
-    unfold spilled_bytes(state, slots) 4
-    unfold kept_part(state, slots) 4
-  }
+  prove spilled == 0 or spilled == 2 or spilled == 4
 
   prove pushed(state, slots) * (slots.end - slots.start)
     <= kept_part(state, slots) * padded_slot_count
@@ -93,11 +80,7 @@ proof fn weights_multiply(message: [Slots], size: Int) {
 
   claim weight(message) == weight(message[..size]) * weight(message[size..])
 
-  if size > 0 {
-    weights_multiply(message[1..], size - 1)
-    prove message[1..][..size - 1] == message[..size][1..]
-      and message[1..][size - 1..] == message[size..]
-  }
+  if size > 0 { weights_multiply(message[1..], size - 1) }
 }
 
 proof fn products_are_ordered(a: Int, above_a: Int, b: Int, above_b: Int) {

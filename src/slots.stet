@@ -60,6 +60,4 @@ pub proof fn boundaries_rise(frequencies: [Int], low: Int, high: Int) {
   require frequencies.sum() > 0, frequencies.all(frequency => frequency >= 0)
 
   claim 0 <= boundary_before(frequencies, low) <= boundary_before(frequencies, high) <= slot_count
-
-  prove 0 <= frequencies[..low].sum() <= frequencies[..high].sum() <= frequencies.sum()
 }

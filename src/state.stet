@@ -58,7 +58,6 @@ pub inline fn pop(state: State, slots: Slots, bytes: [u8], edit at: Size) -> Sta
     }
   } by {
     push_is_reversible(earlier, slots)
-    refilling_undoes_spilling(earlier, slots, bytes, at)
   }
 
   while kept < empty_state {
@@ -118,22 +117,4 @@ pub proof fn push_is_reversible(state: State, slots: Slots) {
 
   claim slots.has(after % slot_count)
   claim after / slot_count * size + after % slot_count - slots.start == kept_part(state, slots)
-
-  prove after / slot_count == kept_part(state, slots) / size
-}
-
-proof fn refilling_undoes_spilling(state: Int, slots: Slots, bytes: [u8], at: Int) {
-  require 0 <= state < 1 << 63, 0 <= at <= bytes.size
-  require spilled_bytes(state, slots).is_prefix_of(bytes[at..])
-  decreases state
-
-  claim refilled(kept_part(state, slots), bytes, at)
-    == refilled(state, bytes, at + spilled_bytes(state, slots).size)
-
-  if must_spill(state, slots) {
-    refilling_undoes_spilling(state / 0x1_0000, slots, bytes, at)
-    word_at = at + spilled_bytes(state / 0x1_0000, slots).size
-    prove bytes[word_at..word_at + 2] == big_endian_bytes(state % 0x1_0000, 2)
-    prove bytes[word_at] * 0x100 + bytes[word_at + 1] == state % 0x1_0000
-  }
 }

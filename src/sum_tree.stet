@@ -21,12 +21,10 @@ pub fn SumTree.of(counts: [Int]) -> SumTree {
   var nodes = List.filled(2 * width, 0)
   nodes[width..width + counts.size].copy_from(counts)
   prove nodes[width..width + counts.size] == counts
-  prove nodes[width + counts.size..].sum() == 0
   for node in reverse 1..width {
     invariant nodes[node..2 * node].sum() == counts.sum()
     invariant nodes.all(count => count >= 0)
 
-    prove nodes[2 * node..2 * node + 2].sum() <= nodes[node + 1..2 * node + 2].sum()
     nodes[node] = nodes[2 * node] + nodes[2 * node + 1]
   }
 
@@ -43,9 +41,7 @@ pub fn SumTree.add(edit self, index: Int, amount: Int) {
   claim @total() == (old self).total() + amount
   claim never panics
 
-  prove every each in 1..@nodes.size { @nodes[each] <= @nodes[1] } by {
-    lies_within_root(@nodes, each)
-  }
+  prove every each in 1..@nodes.size { @nodes[each] <= @nodes[1] }
 
   var node = @width + index
   while node >= 1 {
@@ -60,8 +56,6 @@ pub fn SumTree.add(edit self, index: Int, amount: Int) {
       @nodes[leaf]
         == (old @nodes)[leaf] + (if leaf == @width + index and node < leaf { amount } else { 0 })
     }
-
-    invariant if node == 0 { @nodes[1] == (old @nodes)[1] + amount }
 
     @nodes[node] += amount
     node >>= 1
@@ -113,7 +107,6 @@ pub fn SumTree.find(self, unit: Int) -> (Int, Int) {
     node = 2 * node + goes_right
   }
 
-  proof lies_within_root(@nodes, node)
   prove every leaf in @width..@nodes.size {
     if covers(@nodes, leaf, unit) { leaf == node }
   } by {
