@@ -1,5 +1,5 @@
 import ./alphabet { Alphabet }
-import ./counts { ModelError, scale }
+import ./counts { ModelError, are_scaled, scale }
 import ./prediction { Prediction }
 import ./slots { Slot, Slots, Total, is_fair_share, max_total, unit_at }
 import ./sum_tree { SumTree }
@@ -38,6 +38,8 @@ pub fn Adaptive.with_counts(
   counts: [Int],
   learning: Learning = Learning {},
 ) -> Adaptive<S> fails ModelError {
+  claim if succeeds { are_scaled(result.frequencies(), counts, learning.limit) }
+
   if counts.size != alphabet.size() { fail :wrong_number_of_counts(alphabet.size()) }
 
   // With less room than this, the model could learn little, and would keep halving every count.

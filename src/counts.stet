@@ -26,6 +26,15 @@ ModelError is Shown {
   }
 }
 
+// The formula in NOTES.md, which stored messages depend on.
+pub spec fn are_scaled(frequencies: [Int], counts: [Int], limit: Int) -> Bool {
+  if counts.sum() <= max(limit, 0) { return frequencies == counts }
+  spare = limit - counts.count(count => count > 0)
+  frequencies.size == counts.size and every i, count in counts {
+    frequencies[i] == if count == 0 { 0 } else { 1 + count * spare / counts.sum() }
+  }
+}
+
 // Returns the counts as they are if they add up to at most `limit`, and otherwise scales them down.
 pub fn scale(counts: [Int], limit: Total) -> List<Int> fails ModelError {
   // Counts are refused only if there are no such frequencies.
@@ -41,6 +50,7 @@ pub fn scale(counts: [Int], limit: Total) -> List<Int> fails ModelError {
 
   claim if succeeds { 1 <= result.sum() <= limit }
   claim if succeeds and counts.sum() <= limit { result == counts }
+  claim if succeeds { are_scaled(result, counts, limit) }
 
   var total: i128 = 0, possible = 0
   for index, count in counts {

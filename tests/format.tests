@@ -1,4 +1,4 @@
-import ans { Adaptive, Alphabet, Learning, Table }
+import ans { Adaptive, Alphabet, Choices, Learning, Table }
 import codec
 import ./plain
 
@@ -16,18 +16,51 @@ test "the bytes are the same everywhere" {
   expect Learning {} == Learning { increment: 16, limit: 1 << 24 }
 }
 
-test "a table's bytes are the plain coder's" (counts: [u32], picks: [Size]) {
-  size = counts.size + 1
-  model = Table.new(Alphabet.of(plain.numbers(size)), counts.map(count => Int(count) + 1) + [1])
-  symbols = picks.map(pick => pick % size)
-  bytes = plain.encode(plain.static_odds(symbols, model.frequencies))
+// Codes under each kind of model, starting from counts that may have to be scaled.
+fn check_each_kind(counts: [Int], picks: [Size], learning: Learning = Learning {}) {
+  numbers = plain.numbers(counts.size)
+  possible = numbers.filter(symbol => counts[symbol] > 0)
+  symbols = picks.map(pick => possible[pick % possible.size])
+  frequencies = plain.scaled(counts, 1 << 24)
+  bytes = plain.encode(plain.static_odds(symbols, frequencies))
+
+  model = Table.new(Alphabet.of(numbers), counts)
+  expect model.frequencies == frequencies
   expect ans.encode_static(symbols, model) == bytes
   expect ans.decode_static(bytes, model) == symbols
+
+  choices = Choices.new(numbers, counts)
+  expect choices.frequencies == frequencies
+  expect ans.encode_choices(symbols, (), _ => choices, (edit _, _) => {}) == bytes
+  expect ans.decode_choices(bytes, (), _ => choices, (edit _, _) => {}) == symbols
+
+  learner = Adaptive.with_counts(Alphabet.of(numbers), counts, learning)
+  learned = plain.encode(plain.adaptive_odds(symbols, counts, learning.increment, learning.limit))
+  expect learner.frequencies() == plain.scaled(counts, learning.limit)
+  expect ans.encode_adaptive(symbols, learner) == learned
+  expect ans.decode_adaptive(learned, learner) == symbols
+}
+
+type Count = Int where it >= 0
+
+test "each kind's bytes are the plain coder's" (
+  large: [Count],
+  counts: [u32],
+  picks: [Size],
+  room: u16,
+) {
+  all = large.map(Int) + counts.map(Int) + [1]
+  check_each_kind(all, picks, Learning { limit: 2 * (all.size + 16) + room })
+}
+
+test "so they are for counts that add up to the limit, or just under or over it" {
+  total = (1 << 24) + each(-1..=2)
+  check_each_kind([total - 1000, 0, 998, 1, 1], [0, 1, 2, 3, 0, 0])
 }
 
 fn check_adaptive(symbols: [Int], size: Size, increment: ans.Total, limit: ans.Total) {
   model = Adaptive.new(Alphabet.of(plain.numbers(size)), Learning { increment, limit })
-  bytes = plain.encode(plain.adaptive_odds(symbols, size, increment, limit))
+  bytes = plain.encode(plain.adaptive_odds(symbols, List.filled(size, 1), increment, limit))
   expect ans.encode_adaptive(symbols, model) == bytes
   expect ans.decode_adaptive(bytes, model) == symbols
 }

@@ -10,7 +10,10 @@ fn check_overhead(bytes: [u8], message: [plain.Odds]) {
 
 fn check_static(symbols: [Int], counts: [Int]) {
   model = Table.new(Alphabet.of(plain.numbers(counts.size)), counts)
-  check_overhead(ans.encode_static(symbols, model), plain.static_odds(symbols, model.frequencies))
+  check_overhead(
+    ans.encode_static(symbols, model),
+    plain.static_odds(symbols, plain.scaled(counts, 1 << 24)),
+  )
 }
 
 test "any table stays within the overhead" (counts: [u32], picks: [Size]) {
@@ -33,5 +36,8 @@ test "so does an adaptive model" {
   limit = each(1000, 1 << 24)
   symbols = plain.skewed_sample(100_000, 20)
   model = Adaptive.new(Alphabet.of(plain.numbers(20)), Learning { increment: 400, limit })
-  check_overhead(ans.encode_adaptive(symbols, model), plain.adaptive_odds(symbols, 20, 400, limit))
+  check_overhead(
+    ans.encode_adaptive(symbols, model),
+    plain.adaptive_odds(symbols, List.filled(20, 1), 400, limit),
+  )
 }

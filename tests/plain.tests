@@ -1,4 +1,4 @@
-// A slow, obvious coder, written from README.md, that calls nothing of the package's.
+// A slow, obvious coder, written from README.md and NOTES.md, that calls nothing of the package's.
 
 import random
 
@@ -13,12 +13,24 @@ fn odds_of(symbol: Int, frequencies: [Int]) -> Odds {
   }
 }
 
+// The frequencies that a model gets from these counts.
+pub fn scaled(counts: [Int], limit: Int) -> List<Int> {
+  total = counts.sum(count => i128(count))
+  if total <= limit { return copy counts }
+  possible = counts.count(count => count > 0)
+  counts.map(count => if count == 0 {
+    0
+  } else {
+    Int(1 + i128(count) * (limit - possible) / total)
+  })
+}
+
 pub fn static_odds(symbols: [Int], frequencies: [Int]) -> List<Odds> {
   symbols.map(symbol => odds_of(symbol, frequencies))
 }
 
-pub fn adaptive_odds(symbols: [Int], size: Size, increment: Int, limit: Int) -> List<Odds> {
-  var counts = List.filled(size, 1), message = List<Odds>()
+pub fn adaptive_odds(symbols: [Int], start: [Int], increment: Int, limit: Int) -> List<Odds> {
+  var counts = scaled(start, limit), message = List<Odds>()
   for symbol in symbols {
     message.push(odds_of(symbol, counts))
     counts[symbol] += increment
