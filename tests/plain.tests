@@ -52,7 +52,7 @@ pub fn encode(message: [Odds]) -> List<u8> {
   bytes
 }
 
-fn encode_block(block: [Odds]) -> List<u8> {
+pub fn encode_block(block: [Odds]) -> List<u8> {
   var x: i128 = 1 << 47, backward = List<u8>()
   for odds in reverse block {
     start = odds.below * (1 << 32) / odds.total
