@@ -36,6 +36,9 @@ pub type DecodeError = decoding.DecodeError
 // Encodes every symbol under the same frequencies.
 pub fn encode_static<S: Key + Copy + Owned>(symbols: [S], model: Table<S>) -> List<u8>
     fails Impossible {
+  claim never panics
+  claim terminates
+
   encode(symbols, (), _ => model, (edit _, _) => {})
 }
 
@@ -54,6 +57,9 @@ pub fn decode_static<S: Key + Copy + Owned>(
 // Encodes under a copy of the model, which learns from each symbol.
 pub fn encode_adaptive<S: Key + Copy + Owned>(symbols: [S], take start: Adaptive<S>) -> List<u8>
     fails Impossible {
+  claim never panics
+  claim terminates
+
   encode(symbols, start, model => model, count_predicted)
 }
 

@@ -27,6 +27,9 @@ UnknownSymbol is Shown {
 // Starts every symbol with a count of 1.
 pub fn Adaptive.new(take alphabet: Alphabet<S>, learning: Learning = Learning {}) -> Adaptive<S>
     fails ModelError {
+  claim never panics
+  claim terminates
+
   ones = List.filled(alphabet.size(), 1)
   Adaptive.with_counts(alphabet, ones, learning)
 }
@@ -39,6 +42,8 @@ pub fn Adaptive.with_counts(
   learning: Learning = Learning {},
 ) -> Adaptive<S> fails ModelError {
   claim if succeeds { are_scaled(result.frequencies(), counts, learning.limit) }
+  claim never panics
+  claim terminates
 
   if counts.size != alphabet.size() { fail :wrong_number_of_counts(alphabet.size()) }
 

@@ -11,6 +11,9 @@ type Entries<S: Key + Copy + Owned> { symbols: List<S>, indexes: Map<S, Int> }
 
 // The order is part of the model, so the encoder and the decoder have to agree on it.
 pub fn Alphabet.of(take symbols: List<S>) -> Alphabet<S> fails ModelError {
+  claim never panics
+  claim terminates
+
   var indexes = Map<S, Int>()
   for index, symbol in symbols {
     if indexes.put(symbol, index) is not none { fail :repeated_symbol(index) }
@@ -25,6 +28,9 @@ pub fn Alphabet.index_of(self, symbol: S) -> Int? { @entries.indexes.get(symbol)
 
 // How often each symbol occurs in a sample, in the alphabet's order.
 pub fn Alphabet.count(self, sample: [S]) -> List<Int> fails ModelError {
+  claim never panics
+  claim terminates
+
   var counts = List.filled(@size(), 0)
   for position, symbol in sample {
     index = @index_of(symbol) else fail :not_in_alphabet(position)

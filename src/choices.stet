@@ -18,6 +18,8 @@ pub type Choices<S: Equal + Copy + Owned> {
 // down. A symbol that's listed twice is coded by its first count above zero.
 pub fn Choices.new(take symbols: List<S>, counts: [Int]) -> Choices<S> fails ModelError {
   claim if succeeds { are_scaled(result.frequencies, counts, 1 << 24) }
+  claim never panics
+  claim terminates
 
   if counts.size != symbols.size { fail :wrong_number_of_counts(symbols.size) }
   frequencies = scale(counts, max_total)

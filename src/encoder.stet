@@ -8,6 +8,9 @@ import ./prediction { Prediction }
 import ./slots { Slots }
 import ./state { State, empty_state, latest_first, push }
 
+// The most that a Size can count. Putting that many symbols would take decades.
+const max_message_size = 1 << 56
+
 // The model gave no chance to the symbol at this position in the message, counting from 0.
 pub data Impossible { position: Int }
 
@@ -39,10 +42,15 @@ pub fn Encoder.new() -> Encoder {
 
 // Adds a symbol to the message. If it's impossible, this fails and leaves the message as it was.
 pub fn Encoder.put<P: Prediction>(edit self, prediction: P, symbol: P.Symbol) fails Impossible {
+  require @count < max_message_size
+
   claim match prediction.slots_of(symbol) {
     some(added) => succeeds and @message() == (old self).message() + [added]
     none => fails and identical(self, old self)
   }
+
+  claim never panics
+  claim terminates
 
   slots = prediction.slots_of(symbol) else fail Impossible { position: @count }
   @pending.push(slots)
@@ -61,6 +69,9 @@ pub fn Encoder.finish(self) -> List<u8> {
     if not @pending.is_empty() { one_more_block(@coded, @pending) }
   }
 
+  claim never panics
+  claim terminates
+
   var bytes = List<u8>()
   leb128.put(edit bytes, u64(@count))
   bytes.extend(@blocks)
@@ -70,6 +81,8 @@ pub fn Encoder.finish(self) -> List<u8> {
 
 fn write_block(edit bytes: List<u8>, block: [Slots]) {
   claim bytes == old bytes + block_bytes(block)
+  claim never panics
+  claim terminates
 
   var state: State = empty_state, spilled = List<u16>()
   for at, slots in reverse block {

@@ -36,6 +36,8 @@ data Bucket { first: u32, last: u32 }
 // Counts that add up to more than 2^24 are scaled down, but never to 0.
 pub fn Table.new(take alphabet: Alphabet<S>, counts: [Int]) -> Table<S> fails ModelError {
   claim if succeeds { are_scaled(result.frequencies, counts, 1 << 24) }
+  claim never panics
+  claim terminates
 
   if counts.size != alphabet.size() { fail :wrong_number_of_counts(alphabet.size()) }
   frequencies = scale(counts, max_total)
