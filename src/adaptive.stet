@@ -1,5 +1,5 @@
 import ./alphabet { Alphabet }
-import ./counts { ModelError, are_scaled, scale }
+import ./counts { ModelError, are_scaled, can_scale, scale }
 import ./prediction { Prediction }
 import ./slots { Slot, Slots, Total, is_fair_share, max_total, unit_at }
 import ./sum_tree { SumTree }
@@ -8,6 +8,8 @@ import ./sum_tree { SumTree }
 // When the counts add up to more than `limit` they're all halved, rounding up. So a lower limit
 // forgets sooner, which suits data that drifts.
 pub data Learning { increment: Total = 16, limit: Total = max_total }
+
+spec fn Learning.has_room_for(self, size: Int) -> Bool { 2 * (size + @increment) <= @limit }
 
 // A model that counts the symbols that it has seen.
 pub type Adaptive<S: Key + Copy + Owned> {
@@ -27,6 +29,12 @@ UnknownSymbol is Shown {
 // Starts every symbol with a count of 1.
 pub fn Adaptive.new(take alphabet: Alphabet<S>, learning: Learning = Learning {}) -> Adaptive<S>
     fails ModelError {
+  claim succeeds == (alphabet.size() > 0 and learning.has_room_for(alphabet.size()))
+  claim if succeeds {
+    identical(result.alphabet, alphabet) and result.learning == learning
+  }
+
+  claim if succeeds { result.frequencies().all(frequency => frequency == 1) }
   claim never panics
   claim terminates
 
@@ -41,6 +49,14 @@ pub fn Adaptive.with_counts(
   counts: [Int],
   learning: Learning = Learning {},
 ) -> Adaptive<S> fails ModelError {
+  claim succeeds
+    == (counts.size == alphabet.size()
+      and can_scale(counts, learning.limit)
+      and learning.has_room_for(alphabet.size()))
+  claim if succeeds {
+    identical(result.alphabet, alphabet) and result.learning == learning
+  }
+
   claim if succeeds { are_scaled(result.frequencies(), counts, learning.limit) }
   claim never panics
   claim terminates

@@ -11,11 +11,14 @@ type Entries<S: Key + Copy + Owned> { symbols: List<S>, indexes: Map<S, Int> }
 
 // The order is part of the model, so the encoder and the decoder have to agree on it.
 pub fn Alphabet.of(take symbols: List<S>) -> Alphabet<S> fails ModelError {
+  claim fails == any index in 0..symbols.size { symbols[..index].has(symbols[index]) }
+  claim if succeeds { result.symbols() == symbols }
   claim never panics
   claim terminates
 
   var indexes = Map<S, Int>()
   for index, symbol in symbols {
+    prove indexes.has(symbol) == symbols[..index].has(symbol)
     if indexes.put(symbol, index) is not none { fail :repeated_symbol(index) }
   }
 
@@ -28,6 +31,12 @@ pub fn Alphabet.index_of(self, symbol: S) -> Int? { @entries.indexes.get(symbol)
 
 // How often each symbol occurs in a sample, in the alphabet's order.
 pub fn Alphabet.count(self, sample: [S]) -> List<Int> fails ModelError {
+  claim succeeds == every symbol in sample { @symbols().has(symbol) }
+  claim if succeeds {
+    result.size == @size()
+      and every index, symbol in @symbols() { result[index] == sample.count_of(symbol) }
+  }
+
   claim never panics
   claim terminates
 

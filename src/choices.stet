@@ -1,4 +1,4 @@
-import ./counts { ModelError, are_scaled, scale }
+import ./counts { ModelError, are_scaled, can_scale, scale }
 import ./prediction { Prediction }
 import ./slots {
   Slot, Slots, Total, boundaries_rise, boundary_before, is_fair_share, max_total, unit_at,
@@ -17,6 +17,8 @@ pub type Choices<S: Equal + Copy + Owned> {
 // Gives each symbol the count at the same index. Counts that add up to more than 2^24 are scaled
 // down. A symbol that's listed twice is coded by its first count above zero.
 pub fn Choices.new(take symbols: List<S>, counts: [Int]) -> Choices<S> fails ModelError {
+  claim succeeds == (counts.size == symbols.size and can_scale(counts, 1 << 24))
+  claim if succeeds { identical(result.symbols, symbols) }
   claim if succeeds { are_scaled(result.frequencies, counts, 1 << 24) }
   claim never panics
   claim terminates

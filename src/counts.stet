@@ -26,6 +26,11 @@ ModelError is Shown {
   }
 }
 
+// Whether no count is negative, and from 1 to `limit` symbols are possible.
+pub spec fn can_scale(counts: [Int], limit: Int) -> Bool {
+  counts.all(count => count >= 0) and 1 <= counts.count(count => count > 0) <= limit
+}
+
 // The formula in NOTES.md, which stored messages depend on.
 pub spec fn are_scaled(frequencies: [Int], counts: [Int], limit: Int) -> Bool {
   if counts.sum() <= max(limit, 0) { return frequencies == counts }
@@ -38,8 +43,7 @@ pub spec fn are_scaled(frequencies: [Int], counts: [Int], limit: Int) -> Bool {
 // Returns the counts as they are if they add up to at most `limit`, and otherwise scales them down.
 pub fn scale(counts: [Int], limit: Total) -> List<Int> fails ModelError {
   // Counts are refused only if there are no such frequencies.
-  claim succeeds
-    == (counts.all(count => count >= 0) and 1 <= counts.count(count => count > 0) <= limit)
+  claim succeeds == can_scale(counts, limit)
 
   // A possible symbol stays possible, and an impossible one stays impossible.
   claim if succeeds {

@@ -1,5 +1,5 @@
 import ./alphabet { Alphabet }
-import ./counts { ModelError, are_scaled, scale }
+import ./counts { ModelError, are_scaled, can_scale, scale }
 import ./prediction { Prediction }
 import ./slots { Slot, Slots, Total, boundary, is_fair_share, max_total, slot_bits, slot_count }
 
@@ -35,6 +35,8 @@ data Bucket { first: u32, last: u32 }
 // Takes a count for each symbol, in the alphabet's order. A count of 0 makes its symbol impossible.
 // Counts that add up to more than 2^24 are scaled down, but never to 0.
 pub fn Table.new(take alphabet: Alphabet<S>, counts: [Int]) -> Table<S> fails ModelError {
+  claim succeeds == (counts.size == alphabet.size() and can_scale(counts, 1 << 24))
+  claim if succeeds { identical(result.alphabet, alphabet) }
   claim if succeeds { are_scaled(result.frequencies, counts, 1 << 24) }
   claim never panics
   claim terminates
