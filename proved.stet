@@ -74,6 +74,27 @@ pub fn is_accepted_by_each_kind(
   )
 }
 
+// However much an adaptive model has learned, and however often it has halved, it accepts just the
+// symbols that it started with a count for, and those that it has been shown since.
+pub fn is_accepted_after_learning(start: Adaptive<Int>, seen: [Int], symbol: Int) -> Bool {
+  spec is_counted = any i, count in start.frequencies() {
+    start.alphabet.symbols()[i] == symbol and count > 0
+  }
+
+  claim succeeds == every each in seen { start.alphabet.symbols().has(each) }
+  claim if succeeds { result == (is_counted or seen.has(symbol)) }
+
+  var model = copy start
+  for i, each in seen {
+    invariant identical(model.alphabet, start.alphabet)
+    invariant (model.slots_of(symbol) is not none) == (is_counted or seen[..i].has(symbol))
+
+    model.update(each)
+  }
+
+  accepts(model, symbol)
+}
+
 fn accepts<P: Prediction>(prediction: P, symbol: P.Symbol) -> Bool {
   var encoder = Encoder.new()
   encoder.put(prediction, symbol) catch _ { return false }

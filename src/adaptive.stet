@@ -11,6 +11,14 @@ pub data Learning { increment: Total = 16, limit: Total = max_total }
 
 spec fn Learning.has_room_for(self, size: Int) -> Bool { 2 * (size + @increment) <= @limit }
 
+// The counts once the symbol at `index` has been seen.
+pub spec fn Learning.after(self, counts: [Int], index: Int) -> [Int] {
+  require 0 <= index < counts.size
+
+  grown = counts.with_item_at(index, counts[index] + @increment)
+  if grown.sum() > @limit { grown.map(count => count.ceil_div(2)) } else { grown }
+}
+
 // A model that counts the symbols that it has seen.
 pub type Adaptive<S: Key + Copy + Owned> {
   pub readonly alphabet: Alphabet<S>,
@@ -77,6 +85,19 @@ pub fn Adaptive.total(self) -> Total { @tree.total() }
 pub fn Adaptive.update(edit self, symbol: S) fails UnknownSymbol {
   claim succeeds == @alphabet.symbols().has(symbol)
 
+  claim identical(@alphabet, old @alphabet) and @learning == old @learning
+  claim match @alphabet.index_of(symbol) {
+    some(index) => @frequencies() == @learning.after((old self).frequencies(), index)
+    none => identical(self, old self)
+  }
+
+  // A count of 0 stays 0 while other symbols are counted.
+  claim every index, before in (old self).frequencies() {
+    if before == 0 {
+      (@frequencies()[index] > 0) == (@alphabet.symbols()[index] == symbol)
+    }
+  }
+
   // Halving never makes a possible symbol impossible.
   claim every index, before in (old self).frequencies() {
     if before > 0 { @frequencies()[index] > 0 }
@@ -99,6 +120,8 @@ pub Adaptive<S> is Prediction {
   Symbol = S
 
   fn slots_of(self, symbol: S) -> Slots? {
+    claim (result is not none)
+      == (@alphabet.index_of(symbol) is some(at) and @frequencies()[at] > 0)
     claim if result is some(slots) {
       @alphabet.index_of(symbol) is some(at)
         and is_fair_share(slots.size(), @frequencies()[at], @frequencies().sum())
