@@ -1,5 +1,6 @@
 import ./alphabet { Alphabet }
 import ./counts { ModelError, are_scaled, can_scale, scale }
+import ./odds { Odds, odds_at }
 import ./prediction { Prediction }
 import ./slots { Slot, Slots, Total, is_fair_share, max_total, unit_at }
 import ./sum_tree { SumTree }
@@ -118,6 +119,10 @@ fn halved(counts: [Int]) -> List<Int> {
 
 pub Adaptive<S> is Prediction {
   Symbol = S
+
+  spec fn odds_of(self, symbol: S) -> Odds? {
+    odds_at(@frequencies(), try @alphabet.index_of(symbol))
+  }
 
   fn slots_of(self, symbol: S) -> Slots? {
     claim (result is not none)

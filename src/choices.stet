@@ -1,4 +1,5 @@
 import ./counts { ModelError, are_scaled, can_scale, scale }
+import ./odds { Odds, odds_at }
 import ./prediction { Prediction }
 import ./slots {
   Slot, Slots, Total, boundaries_rise, boundary_before, is_fair_share, max_total, unit_at,
@@ -30,6 +31,14 @@ pub fn Choices.new(take symbols: List<S>, counts: [Int]) -> Choices<S> fails Mod
 
 pub Choices<S> is Prediction {
   Symbol = S
+
+  spec fn odds_of(self, symbol: S) -> Odds? {
+    indexes = range_list(0, @symbols.size)
+    odds_at(
+      @frequencies,
+      try indexes.find_where(i => @symbols[i] == symbol and @frequencies[i] > 0),
+    )
+  }
 
   fn slots_of(self, symbol: S) -> Slots? {
     claim (result is not none)

@@ -1,5 +1,6 @@
 // What the coder needs to know of a model at one position in a message.
 
+import ./odds { Odds }
 import ./slots { Slot, Slots }
 
 // How likely each symbol is to come next. Only this package's types can be predictions, since a
@@ -7,8 +8,15 @@ import ./slots { Slot, Slots }
 pub trait Prediction {
   type Symbol: Equal + Owned
 
+  // What the prediction's frequencies say of the symbol, or none if it's impossible.
+  spec odds_of(self, symbol: Self.Symbol) -> Odds?
+
   // The symbol's share of the 2^32 slots, or none if it's impossible.
   slots_of(self, symbol: Self.Symbol) -> Slots? uses nothing
+    claim match @odds_of(symbol) {
+      some(odds) => result == odds.slots()
+      none => result is none
+    }
     claim never panics
     claim terminates
 

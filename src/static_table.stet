@@ -1,7 +1,10 @@
 import ./alphabet { Alphabet }
 import ./counts { ModelError, are_scaled, can_scale, scale }
+import ./odds { Odds, odds_at }
 import ./prediction { Prediction }
-import ./slots { Slot, Slots, Total, boundary, is_fair_share, max_total, slot_bits, slot_count }
+import ./slots {
+  Slot, Slots, Total, boundary, boundary_before, is_fair_share, max_total, slot_bits, slot_count,
+}
 
 // With about 16 buckets for each symbol, most buckets lie within one symbol and need no search.
 const bucket_bits_per_symbol = 4
@@ -21,6 +24,8 @@ pub type Table<S: Key + Copy + Owned> {
 }
   claim @frequencies.size == @alphabet.size() and @boundaries.size == @alphabet.size() + 1
   claim @total == @frequencies.sum()
+  claim @frequencies.all(frequency => frequency >= 0)
+  claim every index, start in @boundaries { start == boundary_before(@frequencies, index) }
   claim divide_the_slots(@boundaries)
   claim every index, frequency in @frequencies {
     (frequency > 0) == (@boundaries[index] < @boundaries[index + 1])
@@ -53,6 +58,10 @@ pub fn Table.new(take alphabet: Alphabet<S>, counts: [Int]) -> Table<S> fails Mo
 pub Table<S> is Prediction {
   Symbol = S
 
+  spec fn odds_of(self, symbol: S) -> Odds? {
+    odds_at(@frequencies, try @alphabet.index_of(symbol))
+  }
+
   fn slots_of(self, symbol: S) -> Slots? {
     claim if result is some(slots) {
       @alphabet.index_of(symbol) is some(at)
@@ -75,6 +84,7 @@ fn boundaries_of(frequencies: [Int], total: Total) -> List<Int> {
   proved require frequencies.all(frequency => frequency >= 0) and frequencies.sum() == total
 
   claim result.size == frequencies.size + 1 and divide_the_slots(result)
+  claim every index, start in result { start == boundary_before(frequencies, index) }
   claim every index, frequency in frequencies {
     (frequency > 0) == (result[index] < result[index + 1])
       and is_fair_share(result[index + 1] - result[index], frequency, total)
@@ -84,6 +94,7 @@ fn boundaries_of(frequencies: [Int], total: Total) -> List<Int> {
   for index, frequency in frequencies {
     invariant units == frequencies[..index].sum() and boundaries.size == index + 1
     invariant boundaries[index] == units * slot_count / total
+    invariant every done in 0..=index { boundaries[done] == boundary_before(frequencies, done) }
     invariant every high in 0..=index {
       every low in 0..=high { 0 <= boundaries[low] <= boundaries[high] }
     }

@@ -6,7 +6,7 @@
 // `width`, and are padded with zeros to a power of two.
 pub type SumTree { pub readonly size: Size, width: Size, nodes: List<Int> }
   claim 1 <= @width and @size <= @width and @nodes.size == 2 * @width
-  claim adds_up(@nodes)
+  claim is_power_of_two(@width) and adds_up(@nodes)
   claim every node in @width + @size..@nodes.size { @nodes[node] == 0 }
   claim @nodes[1] == @nodes[@width..@width + @size].sum()
 
@@ -17,7 +17,12 @@ pub fn SumTree.of(counts: [Int]) -> SumTree {
   claim never panics
 
   var width = 1
-  while width < counts.size { width *= 2 }
+  while width < counts.size {
+    invariant is_power_of_two(width)
+
+    width *= 2
+  }
+
   var nodes = List.filled(2 * width, 0)
   nodes[width..width + counts.size].copy_from(counts)
   prove nodes[width..width + counts.size] == counts
@@ -66,6 +71,10 @@ pub fn SumTree.sum_before(self, index: Int) -> Int {
   proved require 0 <= index < @size
 
   claim result == @start(index) and 0 <= result <= @total() - @counts()[index]
+  claim result == @counts()[..index].sum() by {
+    starts_after_the_rest(@nodes, @width, @width + index)
+  }
+
   claim never panics
 
   proof lies_within_root(@nodes, @width + index)
@@ -132,6 +141,29 @@ spec fn adds_up(nodes: [Int]) -> Bool {
   nodes.size % 2 == 0
     and nodes.all(count => count >= 0)
     and every node in 1..nodes.size / 2 { nodes[node] == nodes[2 * node] + nodes[2 * node + 1] }
+}
+
+spec fn is_power_of_two(n: Int) -> Bool {
+  n == 1 or (n > 1 and n % 2 == 0 and is_power_of_two(n / 2))
+}
+
+// A node starts after all of the others in its row of the tree, whose first node is `row`.
+proof fn starts_after_the_rest(nodes: [Int], row: Int, node: Int) {
+  require adds_up(nodes), is_power_of_two(row), row <= node < 2 * row <= nodes.size
+
+  claim start_of(nodes, node) == nodes[row..node].sum()
+
+  starts_after_its_neighbor(nodes, row, node)
+  if node > row { starts_after_the_rest(nodes, row, node - 1) }
+}
+
+proof fn starts_after_its_neighbor(nodes: [Int], row: Int, node: Int) {
+  require adds_up(nodes), is_power_of_two(row), row <= node < 2 * row <= nodes.size
+
+  claim start_of(nodes, node)
+    == if node == row { 0 } else { start_of(nodes, node - 1) + nodes[node - 1] }
+
+  if row > 1 { starts_after_its_neighbor(nodes, row / 2, node / 2) }
 }
 
 proof fn lies_within_root(nodes: [Int], node: Int) {
