@@ -12,12 +12,22 @@ pub data Learning { increment: Total = 16, limit: Total = max_total }
 
 spec fn Learning.has_room_for(self, size: Int) -> Bool { 2 * (size + @increment) <= @limit }
 
+spec fn Learning.allows(self, counts: [Int]) -> Bool {
+  counts.all(count => count >= 0) and counts.sum() <= @limit
+}
+
 // The counts once the symbol at `index` has been seen.
-pub spec fn Learning.after(self, counts: [Int], index: Int) -> [Int] {
+spec fn Learning.after(self, counts: [Int], index: Int) -> [Int] {
   require 0 <= index < counts.size
 
+  claim result.size == counts.size
+  claim if @has_room_for(counts.size) and @allows(counts) { @allows(result) }
+
   grown = counts.with_item_at(index, counts[index] + @increment)
-  if grown.sum() > @limit { grown.map(count => count.ceil_div(2)) } else { grown }
+  halves = grown.map(count => count.ceil_div(2))
+  prove grown.sum() == counts.sum() + @increment
+  prove 2 * halves.sum() <= grown.sum() + grown.size
+  if grown.sum() > @limit { halves } else { grown }
 }
 
 // A model that counts the symbols that it has seen.
@@ -115,6 +125,33 @@ fn halved(counts: [Int]) -> List<Int> {
   claim 2 * result.sum() <= counts.sum() + counts.size
 
   counts.map(count => count - count / 2)
+}
+
+// The counts once the model has been shown these symbols.
+spec fn Adaptive.counts_after(self, seen: [S]) -> [Int] {
+  claim result.size == @alphabet.size() and @learning.allows(result)
+
+  last = seen.last() else return @frequencies()
+  before = @counts_after(seen[..seen.size - 1])
+  index = @alphabet.index_of(last) else return before
+  @learning.after(before, index)
+}
+
+// Whether `model` is what `start` becomes when it's shown these symbols.
+pub spec fn has_learned<S: Key + Copy + Owned>(
+  model: Adaptive<S>,
+  start: Adaptive<S>,
+  seen: [S],
+) -> Bool {
+  identical(model.alphabet, start.alphabet)
+    and model.learning == start.learning
+    and model.frequencies() == start.counts_after(seen)
+}
+
+// The odds of each symbol in a message, once the model has learned from those before it.
+pub spec fn adaptive_odds<S: Key + Copy + Owned>(start: Adaptive<S>, symbols: [S]) -> [Odds?] {
+  range_list(0, symbols.size)
+    .map(i => odds_at(start.counts_after(symbols[..i]), try start.alphabet.index_of(symbols[i])))
 }
 
 pub Adaptive<S> is Prediction {

@@ -55,6 +55,11 @@ pub fn Table.new(take alphabet: Alphabet<S>, counts: [Int]) -> Table<S> fails Mo
   Table { alphabet, frequencies, total, boundaries, buckets, bucket_shift }
 }
 
+// The odds of each symbol in a message.
+pub spec fn static_odds<S: Key + Copy + Owned>(model: Table<S>, symbols: [S]) -> [Odds?] {
+  symbols.map(symbol => model.odds_of(symbol))
+}
+
 pub Table<S> is Prediction {
   Symbol = S
 
