@@ -1,6 +1,6 @@
 import ./alphabet { Alphabet }
 import ./counts { ModelError, are_scaled, can_scale, scale }
-import ./odds { Odds, odds_at }
+import ./odds { Odds, is_possible, odds_at }
 import ./prediction { Prediction }
 import ./slots { Slot, Slots, Total, is_fair_share, max_total, unit_at }
 import ./sum_tree { SumTree }
@@ -9,26 +9,6 @@ import ./sum_tree { SumTree }
 // When the counts add up to more than `limit` they're all halved, rounding up. So a lower limit
 // forgets sooner, which suits data that drifts.
 pub data Learning { increment: Total = 16, limit: Total = max_total }
-
-spec fn Learning.has_room_for(self, size: Int) -> Bool { 2 * (size + @increment) <= @limit }
-
-spec fn Learning.allows(self, counts: [Int]) -> Bool {
-  counts.all(count => count >= 0) and counts.sum() <= @limit
-}
-
-// The counts once the symbol at `index` has been seen.
-spec fn Learning.after(self, counts: [Int], index: Int) -> [Int] {
-  require 0 <= index < counts.size
-
-  claim result.size == counts.size
-  claim if @has_room_for(counts.size) and @allows(counts) { @allows(result) }
-
-  grown = counts.with_item_at(index, counts[index] + @increment)
-  halves = grown.map(count => count.ceil_div(2))
-  prove grown.sum() == counts.sum() + @increment
-  prove 2 * halves.sum() <= grown.sum() + grown.size
-  if grown.sum() > @limit { halves } else { grown }
-}
 
 // A model that counts the symbols that it has seen.
 pub type Adaptive<S: Key + Copy + Owned> {
@@ -127,6 +107,55 @@ fn halved(counts: [Int]) -> List<Int> {
   counts.map(count => count - count / 2)
 }
 
+pub Adaptive<S> is Prediction {
+  Symbol = S
+
+  spec fn odds_of(self, symbol: S) -> Odds? {
+    odds_at(@frequencies(), try @alphabet.index_of(symbol))
+  }
+
+  fn slots_of(self, symbol: S) -> Slots? {
+    claim (result is not none)
+      == (@alphabet.index_of(symbol) is some(at) and @frequencies()[at] > 0)
+    claim if result is some(slots) {
+      @alphabet.index_of(symbol) is some(at)
+        and is_fair_share(slots.size(), @frequencies()[at], @frequencies().sum())
+    }
+
+    index = try @alphabet.index_of(symbol)
+    frequency = @tree.counts()[index]
+    if frequency == 0 { return none }
+    Slots.of_frequency(@tree.sum_before(index), frequency, @total())
+  }
+
+  fn symbol_at(self, slot: Slot) -> (S, Slots) {
+    (index, below) = @tree.find(unit_at(slot, @total()))
+    (@alphabet.symbols()[index], Slots.of_frequency(below, @tree.counts()[index], @total()))
+  }
+}
+
+// The rest of this file is only for proofs.
+
+spec fn Learning.has_room_for(self, size: Int) -> Bool { 2 * (size + @increment) <= @limit }
+
+spec fn Learning.allows(self, counts: [Int]) -> Bool {
+  counts.all(count => count >= 0) and counts.sum() <= @limit
+}
+
+// The counts once the symbol at `index` has been seen.
+spec fn Learning.after(self, counts: [Int], index: Int) -> [Int] {
+  require 0 <= index < counts.size
+
+  claim result.size == counts.size
+  claim if @has_room_for(counts.size) and @allows(counts) { @allows(result) }
+
+  grown = counts.with_item_at(index, counts[index] + @increment)
+  halves = grown.map(count => count.ceil_div(2))
+  prove grown.sum() == counts.sum() + @increment
+  prove 2 * halves.sum() <= grown.sum() + grown.size
+  if grown.sum() > @limit { halves } else { grown }
+}
+
 // The counts once the model has been shown these symbols.
 spec fn Adaptive.counts_after(self, seen: [S]) -> [Int] {
   claim result.size == @alphabet.size() and @learning.allows(result)
@@ -154,29 +183,31 @@ pub spec fn adaptive_odds<S: Key + Copy + Owned>(start: Adaptive<S>, symbols: [S
     .map(i => odds_at(start.counts_after(symbols[..i]), try start.alphabet.index_of(symbols[i])))
 }
 
-pub Adaptive<S> is Prediction {
-  Symbol = S
+// A message is possible just if each of its symbols was at the start.
+pub proof fn learning_keeps_what_is_possible<S: Key + Copy + Owned>(
+  start: Adaptive<S>,
+  symbols: [S],
+) {
+  claim is_possible(adaptive_odds(start, symbols))
+    == every symbol in symbols { start.odds_of(symbol) is not none }
 
-  spec fn odds_of(self, symbol: S) -> Odds? {
-    odds_at(@frequencies(), try @alphabet.index_of(symbol))
-  }
-
-  fn slots_of(self, symbol: S) -> Slots? {
-    claim (result is not none)
-      == (@alphabet.index_of(symbol) is some(at) and @frequencies()[at] > 0)
-    claim if result is some(slots) {
-      @alphabet.index_of(symbol) is some(at)
-        and is_fair_share(slots.size(), @frequencies()[at], @frequencies().sum())
+  if symbols.last() is some(last) {
+    before = symbols[..symbols.size - 1]
+    learning_keeps_what_is_possible(start, before)
+    prove adaptive_odds(start, symbols)[..before.size] == adaptive_odds(start, before)
+    if start.alphabet.index_of(last) is some(index) {
+      counted_if_seen(start, before, index)
+      prove (adaptive_odds(start, symbols)[before.size] is not none)
+        == (start.odds_of(last) is not none or before.has(last))
     }
-
-    index = try @alphabet.index_of(symbol)
-    frequency = @tree.counts()[index]
-    if frequency == 0 { return none }
-    Slots.of_frequency(@tree.sum_before(index), frequency, @total())
   }
+}
 
-  fn symbol_at(self, slot: Slot) -> (S, Slots) {
-    (index, below) = @tree.find(unit_at(slot, @total()))
-    (@alphabet.symbols()[index], Slots.of_frequency(below, @tree.counts()[index], @total()))
-  }
+proof fn counted_if_seen<S: Key + Copy + Owned>(start: Adaptive<S>, seen: [S], index: Int) {
+  require 0 <= index < start.alphabet.size()
+
+  claim (start.counts_after(seen)[index] > 0)
+    == (start.frequencies()[index] > 0 or seen.has(start.alphabet.symbols()[index]))
+
+  if not seen.is_empty() { counted_if_seen(start, seen[..seen.size - 1], index) }
 }
