@@ -3,6 +3,8 @@
 
 import leb128
 import ./ans { Adaptive, Alphabet, Choices, Decoder, Encoder, Prediction, Table }
+import ./proofs/output_size { is_within_overhead, stays_within_overhead }
+import ./src/odds { Odds, bytes_for, is_possible, slots_for }
 import ./src/overhead
 
 // Possible symbols read back, and leave the bytes that follow them. Each has a prediction of its
@@ -99,6 +101,42 @@ fn accepts<P: Prediction>(prediction: P, symbol: P.Symbol) -> Bool {
   var encoder = Encoder.new()
   encoder.put(prediction, symbol) catch _ { return false }
   true
+}
+
+pub type AnyPrediction = fixed(Table<Int>) | learner(Adaptive<Int>) | choices(Choices<Int>)
+
+spec fn odds_given(prediction: AnyPrediction, symbol: Int) -> Odds? {
+  match prediction {
+    :fixed(model) => model.odds_of(symbol)
+    :learner(model) => model.odds_of(symbol)
+    :choices(model) => model.odds_of(symbol)
+  }
+}
+
+// An Encoder writes the format's bytes, within the overhead, however its predictions are mixed.
+pub fn encode_mixed(steps: [(AnyPrediction, Int)]) -> List<u8> {
+  spec message = steps.map(step => odds_given(step.0, step.1))
+
+  claim succeeds == is_possible(message)
+  claim if succeeds {
+    result == bytes_for(message) and is_within_overhead(result, message)
+  } by {
+    stays_within_overhead(message)
+  }
+
+  var encoder = Encoder.new()
+  for i, (prediction, symbol) in steps {
+    invariant is_possible(message[..i]) and encoder.message() == slots_for(message)[..i]
+
+    prove odds_given(prediction, symbol) == message[i]
+    match prediction {
+      :fixed(model) => encoder.put(model, symbol)
+      :learner(model) => encoder.put(model, symbol)
+      :choices(model) => encoder.put(model, symbol)
+    }
+  }
+
+  encoder.finish()
 }
 
 // Apart from the count and 8 bytes a block, a symbol with `size` slots takes at most

@@ -3,21 +3,28 @@
 
 import ans { Adaptive, Choices, DecodeError, ModelError, Prediction, Table }
 import /src/adaptive { adaptive_odds, learning_keeps_what_is_possible }
-import /src/odds { bytes_for, is_possible }
+import /src/odds { Odds, bytes_for, is_possible }
 import /src/static_table { static_odds }
+import ./output_size { is_within_overhead, stays_within_overhead }
 import ./plain
 import ./run { Run, run_choices, run_model }
 
-pub data Trip<S: Owned> { bytes: List<u8>, decoded: List<S> }
+pub data Trip { bytes: List<u8>, decoded: List<Int> }
 
-// A message is refused only if it has an impossible symbol. Otherwise it gets the format's bytes,
-// and they decode to it. The next three laws say the same of the other kinds of model.
-pub fn static_trip(symbols: [Int], model: Table<Int>, max_symbols: Size) -> Trip<Int> {
+// The symbols came back, from the bytes that the format gives their odds, and those were few
+// enough.
+spec fn Trip.is_right(self, symbols: [Int], message: [Odds?]) -> Bool {
+  @decoded == symbols and @bytes == bytes_for(message) and is_within_overhead(@bytes, message)
+}
+
+// A message is refused just if it has an impossible symbol, and otherwise the trip is right. The
+// next three laws say the same of the other kinds of model.
+pub fn static_trip(symbols: [Int], model: Table<Int>, max_symbols: Size) -> Trip {
   require symbols.size <= max_symbols
 
   claim succeeds == every symbol in symbols { model.odds_of(symbol) is not none }
-  claim if succeeds {
-    result.decoded == symbols and result.bytes == bytes_for(static_odds(model, symbols))
+  claim if succeeds { result.is_right(symbols, static_odds(model, symbols)) } by {
+    stays_within_overhead(static_odds(model, symbols))
   }
 
   _ = plain.encode_static(symbols, model) catch _ { [] }
@@ -26,12 +33,12 @@ pub fn static_trip(symbols: [Int], model: Table<Int>, max_symbols: Size) -> Trip
   Trip { bytes, decoded: ans.decode_static(bytes, model, max_symbols) }
 }
 
-pub fn adaptive_trip(symbols: [Int], start: Adaptive<Int>, max_symbols: Size) -> Trip<Int> {
+pub fn adaptive_trip(symbols: [Int], start: Adaptive<Int>, max_symbols: Size) -> Trip {
   require symbols.size <= max_symbols
 
   claim succeeds == every symbol in symbols { start.odds_of(symbol) is not none }
-  claim if succeeds {
-    result.decoded == symbols and result.bytes == bytes_for(adaptive_odds(start, symbols))
+  claim if succeeds { result.is_right(symbols, adaptive_odds(start, symbols)) } by {
+    stays_within_overhead(adaptive_odds(start, symbols))
   }
 
   proof learning_keeps_what_is_possible(start, symbols)
@@ -48,14 +55,12 @@ fn kept_trip<State: Owned + Copy, P: Prediction of Int, E>(
   update: pure fn(edit State, Int) fails E,
   max_symbols: Size,
   run: ProofOnly<Run<State>>,
-) -> Trip<Int> {
+) -> Trip {
   require symbols.size <= max_symbols
   proved require run.follows(symbols, start, predict, update)
 
   claim succeeds == is_possible(run.odds)
-  claim if succeeds {
-    result.decoded == symbols and result.bytes == bytes_for(run.odds)
-  }
+  claim if succeeds { result.is_right(symbols, run.odds) } by { stays_within_overhead(run.odds) }
 
   _ = plain.encode(symbols, start, predict, update, run) catch _ { [] }
   bytes = ans.encode(symbols, start, predict, update)
@@ -70,14 +75,12 @@ fn choices_trip<State: Owned + Copy, E>(
   update: pure fn(edit State, Int) fails E,
   max_symbols: Size,
   run: ProofOnly<Run<State>>,
-) -> Trip<Int> {
+) -> Trip {
   require symbols.size <= max_symbols
   proved require run.follows(symbols, start, predict, update)
 
   claim succeeds == is_possible(run.odds)
-  claim if succeeds {
-    result.decoded == symbols and result.bytes == bytes_for(run.odds)
-  }
+  claim if succeeds { result.is_right(symbols, run.odds) } by { stays_within_overhead(run.odds) }
 
   _ = plain.encode_choices(symbols, start, predict, update, run) catch _ { [] }
   bytes = ans.encode_choices(symbols, start, predict, update)

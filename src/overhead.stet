@@ -8,7 +8,7 @@ import ./state { State, empty_state, kept_part, pushed, spilled_bytes }
 const byte_values: Int = 256
 
 // The number of slots, times the 1 + 2^-15 that rounding can add to a state.
-const padded_slot_count: Int = slot_count + (slot_count >> 15)
+pub const padded_slot_count: Int = slot_count + (slot_count >> 15)
 
 // Apart from the blocks' states, a symbol with `size` slots takes at most
 // log2(2^32 / size) + log2(1 + 2^-15) bits.
@@ -83,7 +83,7 @@ proof fn weights_multiply(message: [Slots], size: Int) {
   if size > 0 { weights_multiply(message[1..], size - 1) }
 }
 
-proof fn products_are_ordered(a: Int, above_a: Int, b: Int, above_b: Int) {
+pub proof fn products_are_ordered(a: Int, above_a: Int, b: Int, above_b: Int) {
   require 0 <= a <= above_a, 0 <= b <= above_b
 
   claim a * b <= above_a * above_b

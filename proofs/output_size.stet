@@ -1,0 +1,223 @@
+// Joins the costs in README.md's table into its formula, from a model's frequencies to the size of
+// the output. Proofs have no logarithms, so each side is 2 to the power of a number of bits.
+
+import leb128
+import /src/format { all_blocks }
+import /src/odds { Odds, bytes_for, is_possible, slots_for }
+import /src/overhead { blocks_are_short, padded_slot_count, products_are_ordered, weight }
+import /src/slots { Slots }
+
+// Whether `bytes` has at most information + 88 + 0.007 * n bits, or 0.0011 * n for small totals.
+// The information is log2(total_product / frequency_product).
+pub spec fn is_within_overhead(bytes: [u8], message: [Odds?]) -> Bool {
+  overhead = 88 + message.size * (if has_small_totals(message) { 11 } else { 70 }) / 10_000
+  Int(2).power(8 * bytes.size) * frequency_product(message)
+    <= Int(2).power(overhead) * total_product(message)
+}
+
+spec fn has_small_totals(message: [Odds?]) -> Bool {
+  every each in message {
+    if each is some(odds) { odds.total <= 65_536 }
+  }
+}
+
+spec fn frequency_product(message: [Odds?]) -> Int {
+  claim result >= 1
+
+  if message.first() is some(some(odds)) {
+    odds.frequency * frequency_product(message[1..])
+  } else {
+    1
+  }
+}
+
+spec fn total_product(message: [Odds?]) -> Int {
+  claim result >= 1
+
+  if message.first() is some(some(odds)) { odds.total * total_product(message[1..]) } else { 1 }
+}
+
+pub proof fn stays_within_overhead(message: [Odds?]) {
+  require is_possible(message)
+
+  claim is_within_overhead(bytes_for(message), message)
+
+  n = message.size
+  is_small = has_small_totals(message)
+
+  // Rounding grows the output by at most 1 + 1/share a symbol, which is a bit in each `period`.
+  share = if is_small { 20_000 } else { 250 }
+  period = if is_small { 10_000 } else { 170 }
+  overhead = 88 + n * (if is_small { 11 } else { 70 }) / 10_000
+  framing = leb128.encoding(n).size + 8 * n.ceil_div(65_536)
+  words = bytes_for(message).size - framing
+  rounding = n.ceil_div(period)
+
+  words_are_near_information(message, share, words)
+  if is_small { growth_is_bounded(20_000, 10_000) }
+  prove (share + 1).power(period) <= 2 * share.power(period)
+  a_bit_each_period(share, period, n)
+  chain(
+    Int(256).power(words) * frequency_product(message),
+    share.power(n),
+    (share + 1).power(n),
+    Int(2).power(rounding),
+    total_product(message),
+  )
+  count_is_short(n)
+  prove 8 * framing + rounding <= overhead
+  add_framing(
+    words,
+    framing,
+    rounding,
+    overhead,
+    frequency_product(message),
+    total_product(message),
+  )
+}
+
+proof fn words_are_near_information(message: [Odds?], share: Int, words: Int) {
+  require is_possible(message), share == 250 or (share == 20_000 and has_small_totals(message))
+  require words == all_blocks(slots_for(message)).size - 8 * message.size.ceil_div(65_536)
+
+  claim Int(256).power(words) * frequency_product(message) * share.power(message.size)
+    <= (share + 1).power(message.size) * total_product(message)
+
+  slots = slots_for(message)
+  blocks_are_short(slots)
+  slots_are_fair(message, slots, share)
+  cancel(
+    Int(256).power(words),
+    weight(slots),
+    padded_slot_count.power(message.size),
+    frequency_product(message) * share.power(message.size),
+    (share + 1).power(message.size) * total_product(message),
+  )
+}
+
+proof fn slots_are_fair(message: [Odds?], slots: [Slots], share: Int) {
+  require slots.size == message.size
+  require every i, each in message { each is some(odds) and slots[i] == odds.slots() }
+  require share == 250 or (share == 20_000 and has_small_totals(message))
+
+  claim padded_slot_count.power(message.size)
+      * (frequency_product(message) * share.power(message.size))
+    <= weight(slots) * ((share + 1).power(message.size) * total_product(message))
+
+  if message.first() is some(some(odds)) {
+    (rest, n) = (message[1..], message.size - 1)
+    slots_are_fair(rest, slots[1..], share)
+    one_share_is_fair(odds, share)
+    products_are_ordered(
+      padded_slot_count * odds.frequency * share,
+      (slots[0].end - slots[0].start) * (share + 1) * odds.total,
+      padded_slot_count.power(n) * (frequency_product(rest) * share.power(n)),
+      weight(slots[1..]) * ((share + 1).power(n) * total_product(rest)),
+    )
+  }
+}
+
+proof fn one_share_is_fair(odds: Odds, share: Int) {
+  require share == 250 or (share == 20_000 and odds.total <= 65_536)
+
+  spec size = odds.slots().end - odds.slots().start
+
+  claim padded_slot_count * odds.frequency * share <= size * (share + 1) * odds.total
+
+  prove (size + 1) * odds.total > odds.frequency * (1 << 32)
+  prove size >= 256
+  prove 257 * size * odds.total >= 256 * odds.frequency * (1 << 32)
+}
+
+proof fn growth_is_bounded(share: Int, n: Int) {
+  require 0 <= n <= share, share >= 1
+
+  claim (share + 1).power(n) * (share - n) <= share.power(n) * share
+
+  if n > 0 {
+    growth_is_bounded(share, n - 1)
+    products_are_ordered(
+      (share + 1).power(n - 1),
+      (share + 1).power(n - 1),
+      (share + 1) * (share - n),
+      share * (share - n + 1),
+    )
+    products_are_ordered(
+      share,
+      share,
+      (share + 1).power(n - 1) * (share - n + 1),
+      share.power(n - 1) * share,
+    )
+  }
+}
+
+proof fn a_bit_each_period(share: Int, period: Int, n: Int) {
+  require share >= 1, period >= 1, n >= 0
+  require (share + 1).power(period) <= 2 * share.power(period)
+
+  claim (share + 1).power(n) <= Int(2).power(n.ceil_div(period)) * share.power(n)
+
+  bits = n.ceil_div(period)
+  spare = bits * period - n
+  power_grows_with_base((share + 1).power(period), 2 * share.power(period), bits)
+  power_of_product(2, share.power(period), bits)
+  power_of_power(share + 1, period, bits)
+  power_of_power(share, period, bits)
+  power_of_sum(share + 1, n, spare)
+  power_of_sum(share, n, spare)
+  power_grows_with_base(share, share + 1, spare)
+  cancel(
+    1,
+    share.power(spare),
+    (share + 1).power(spare),
+    (share + 1).power(n),
+    Int(2).power(bits) * share.power(n),
+  )
+}
+
+proof fn count_is_short(n: Int) {
+  require n >= 0
+
+  claim leb128.encoding(n).size <= if n < 1 << 14 { 2 } else { 3 + n / (1 << 21) }
+
+  if n >= 128 { count_is_short(n / 128) }
+  unfold leb128.encoding(n) 4
+}
+
+proof fn add_framing(
+  words: Int,
+  framing: Int,
+  rounding: Int,
+  overhead: Int,
+  frequencies: Int,
+  totals: Int,
+) {
+  require words >= 0, framing >= 0, rounding >= 0, frequencies >= 1, totals >= 1
+  require 8 * framing + rounding <= overhead
+  require Int(256).power(words) * frequencies <= Int(2).power(rounding) * totals
+
+  claim Int(2).power(8 * (words + framing)) * frequencies <= Int(2).power(overhead) * totals
+
+  power_of_power(2, 8, words)
+  power_of_sum(2, 8 * words, 8 * framing)
+  power_of_sum(2, rounding, overhead - rounding)
+  power_grows_with_exponent(2, 8 * framing, overhead - rounding)
+  products_are_ordered(
+    Int(256).power(words) * frequencies,
+    Int(2).power(rounding) * totals,
+    Int(2).power(8 * framing),
+    Int(2).power(overhead - rounding),
+  )
+}
+
+proof fn chain(a: Int, low: Int, high: Int, factor: Int, b: Int) {
+  require low >= 1, b >= 0, a * low <= high * b, high <= factor * low
+
+  claim a <= factor * b
+}
+
+proof fn cancel(factor: Int, low: Int, high: Int, a: Int, b: Int) {
+  require factor >= 0, low >= 1, a >= 0, factor * low <= high, high * a <= low * b
+
+  claim factor * a <= b
+}
