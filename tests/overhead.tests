@@ -1,4 +1,4 @@
-import ans { Adaptive, Alphabet, Learning, Table }
+import ans { Adaptive, Alphabet, Choices, Learning, Table }
 import ./plain
 
 // The limits are those in README.md.
@@ -40,4 +40,40 @@ test "so does an adaptive model" {
     ans.encode_adaptive(symbols, model),
     plain.adaptive_odds(symbols, List.filled(20, 1), 400, limit),
   )
+}
+
+// Codes under a model of our own, in which each symbol picks the next row of counts.
+fn check_own(symbols: [Int], rows: [List<Int>]) {
+  follow = symbols.map(symbol => symbol % rows.size)
+  message = List.filled_by(symbols.size, i => {
+    counts = rows[if i == 0 { 0 } else { follow[i - 1] }]
+    plain.odds_of(symbols[i], plain.scaled(counts, 1 << 24))
+  })
+
+  tables = rows.map(counts => Table.new(Alphabet.of(plain.numbers(counts.size)), counts))
+  kept = ans.encode(symbols, 0, row => tables[row], (edit row, symbol) => row = symbol % rows.size)
+  built = ans.encode_choices(
+    symbols,
+    0,
+    row => Choices.new(plain.numbers(rows[row].size), rows[row]),
+    (edit row, symbol) => row = symbol % rows.size,
+  )
+
+  for bytes in [kept, built] {
+    check_overhead(bytes, message)
+    expect bytes == plain.encode(message)
+  }
+}
+
+test "so does a user's own model" (first: [u32; 4], others: [[u32; 4]], picks: [Size]) {
+  // Shifting makes the totals small enough for the lower figure.
+  shift = each(0, 19)
+  rows = ([first].list() + others).map(row => row.map(count => 1 + (Int(count) >> shift)))
+  check_own(picks.map(pick => pick % 4), rows)
+}
+
+// Each symbol is the rarest in its row, and its share of the slots is rounded down.
+test "so does one that rounds badly for several blocks, with large totals or small" {
+  rest = each(16_711_935, 65_534)
+  check_own(List.filled_by(140_000, i => 1 - i % 2), [[0, 1, rest], [1, rest, 0]])
 }

@@ -58,3 +58,20 @@ test "a model can pick among predictions that it keeps" (lamps: [Bool]) {
   bytes = ans.encode(lamps, 0, last => after[last], (edit last, lamp) => last = Int(lamp))
   expect ans.decode(bytes, 0, last => after[last], (edit last, lamp) => last = Int(lamp)) == lamps
 }
+
+unique type Lamp { was_on: Bool }
+
+fn Lamp.predict(self) -> Choices<Bool> { Choices<Bool>.new([@was_on, not @was_on], [9, 1]) }
+fn Lamp.update(edit self, is_on: Bool) { @was_on = is_on }
+
+// The proofs only cover a state that can be copied.
+test "a state that can't be copied reads back too" (lamps: [Bool]) {
+  bytes = ans.encode_choices(lamps, Lamp { was_on: false }, Lamp.predict, Lamp.update)
+  expect ans.decode_choices(bytes, Lamp { was_on: false }, Lamp.predict, Lamp.update) == lamps
+
+  kept = [Lamp { was_on: false }.predict(), Lamp { was_on: true }.predict()]
+  expect ans.encode(lamps, Lamp { was_on: false }, lamp => kept[Int(lamp.was_on)], Lamp.update)
+    == bytes
+  expect ans.decode(bytes, Lamp { was_on: false }, lamp => kept[Int(lamp.was_on)], Lamp.update)
+    == lamps
+}

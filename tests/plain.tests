@@ -5,7 +5,7 @@ import random
 // What a model said of one symbol: its frequency, the sum of those before it, and the sum of all.
 pub data Odds { below: Int, frequency: Int, total: Int }
 
-fn odds_of(symbol: Int, frequencies: [Int]) -> Odds {
+pub fn odds_of(symbol: Int, frequencies: [Int]) -> Odds {
   Odds {
     below: frequencies[..symbol].sum(),
     frequency: frequencies[symbol],
