@@ -48,6 +48,7 @@ pub fn decode_static<S: Key + Copy + Owned>(
   model: Table<S>,
   max_symbols: Size = system.default_decode_limit,
 ) -> List<S> fails DecodeError {
+  claim if succeeds { result.size <= max_symbols }
   claim never panics
   claim terminates
 
@@ -69,6 +70,7 @@ pub fn decode_adaptive<S: Key + Copy + Owned>(
   take start: Adaptive<S>,
   max_symbols: Size = system.default_decode_limit,
 ) -> List<S> fails DecodeError {
+  claim if succeeds { result.size <= max_symbols }
   claim never panics
   claim terminates
 
@@ -105,6 +107,8 @@ pub fn decode<State: Owned, P: Prediction, E>(
   update: pure fn(edit State, P.Symbol) fails E,
   max_symbols: Size = system.default_decode_limit,
 ) -> List<P.Symbol> fails DecodeError | E {
+  claim if succeeds { result.size <= max_symbols }
+
   var state = start, decoder = Decoder.new(bytes, max_symbols), symbols = List<P.Symbol>()
   for _ in 0..decoder.remaining {
     symbol = decoder.next(predict(state))
@@ -140,6 +144,8 @@ pub fn decode_choices<State: Owned, S: Equal + Copy + Owned, E>(
   update: pure fn(edit State, S) fails E,
   max_symbols: Size = system.default_decode_limit,
 ) -> List<S> fails DecodeError | E {
+  claim if succeeds { result.size <= max_symbols }
+
   var state = start, decoder = Decoder.new(bytes, max_symbols), symbols = List<S>()
   for _ in 0..decoder.remaining {
     symbol = decoder.next(predict(state))

@@ -49,6 +49,8 @@ pub fn Encoder.put<P: Prediction>(edit self, prediction: P, symbol: P.Symbol) fa
     none => fails and identical(self, old self)
   }
 
+  claim if fails Impossible { position } { position == @message().size }
+
   claim never panics
   claim terminates
 

@@ -23,6 +23,7 @@ pub trait Prediction {
   // The symbol that a slot belongs to, and all of its slots.
   internal symbol_at(self, slot: Slot) -> (Self.Symbol, Slots) uses nothing
     claim result.1.has(slot)
+    claim @odds_of(result.0) is not none
     claim every symbol: Self.Symbol {
       if @slots_of(symbol) is some(slots) and slots.has(slot) { result == (symbol, slots) }
     }
