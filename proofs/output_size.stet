@@ -55,16 +55,13 @@ pub proof fn stays_within_overhead(message: [Odds?]) {
 
   words_are_near_information(message, share, words)
   if is_small { growth_is_bounded(20_000, 10_000) }
+
+  // So all of the rounding costs no more than `rounding` bits.
   prove (share + 1).power(period) <= 2 * share.power(period)
   a_bit_each_period(share, period, n)
-  chain(
-    Int(256).power(words) * frequency_product(message),
-    share.power(n),
-    (share + 1).power(n),
-    Int(2).power(rounding),
-    total_product(message),
-  )
   count_is_short(n)
+
+  // The count, the blocks' states and the rounding all fit in the overhead.
   prove 8 * framing + rounding <= overhead
   add_framing(
     words,
@@ -76,6 +73,7 @@ pub proof fn stays_within_overhead(message: [Odds?]) {
   )
 }
 
+// The spilled words hold the information, and at most log2(1 + 1/share) more bits for each symbol.
 proof fn words_are_near_information(message: [Odds?], share: Int, words: Int) {
   require is_possible(message), share == 250 or (share == 20_000 and has_small_totals(message))
   require words == all_blocks(slots_for(message)).size - 8 * message.size.ceil_div(65_536)
@@ -107,7 +105,6 @@ proof fn slots_are_fair(message: [Odds?], slots: [Slots], share: Int) {
   if message.first() is some(some(odds)) {
     (rest, n) = (message[1..], message.size - 1)
     slots_are_fair(rest, slots[1..], share)
-    one_share_is_fair(odds, share)
     products_are_ordered(
       padded_slot_count * odds.frequency * share,
       (slots[0].end - slots[0].start) * (share + 1) * odds.total,
@@ -117,38 +114,13 @@ proof fn slots_are_fair(message: [Odds?], slots: [Slots], share: Int) {
   }
 }
 
-proof fn one_share_is_fair(odds: Odds, share: Int) {
-  require share == 250 or (share == 20_000 and odds.total <= 65_536)
-
-  spec size = odds.slots().end - odds.slots().start
-
-  claim padded_slot_count * odds.frequency * share <= size * (share + 1) * odds.total
-
-  prove (size + 1) * odds.total > odds.frequency * (1 << 32)
-  prove size >= 256
-  prove 257 * size * odds.total >= 256 * odds.frequency * (1 << 32)
-}
-
+// Growing by 1/share, n times over, comes to no more than 1 / (1 - n/share).
 proof fn growth_is_bounded(share: Int, n: Int) {
   require 0 <= n <= share, share >= 1
 
   claim (share + 1).power(n) * (share - n) <= share.power(n) * share
 
-  if n > 0 {
-    growth_is_bounded(share, n - 1)
-    products_are_ordered(
-      (share + 1).power(n - 1),
-      (share + 1).power(n - 1),
-      (share + 1) * (share - n),
-      share * (share - n + 1),
-    )
-    products_are_ordered(
-      share,
-      share,
-      (share + 1).power(n - 1) * (share - n + 1),
-      share.power(n - 1) * share,
-    )
-  }
+  if n > 0 { growth_is_bounded(share, n - 1) }
 }
 
 proof fn a_bit_each_period(share: Int, period: Int, n: Int) {
@@ -162,17 +134,9 @@ proof fn a_bit_each_period(share: Int, period: Int, n: Int) {
   power_grows_with_base((share + 1).power(period), 2 * share.power(period), bits)
   power_of_product(2, share.power(period), bits)
   power_of_power(share + 1, period, bits)
-  power_of_power(share, period, bits)
   power_of_sum(share + 1, n, spare)
   power_of_sum(share, n, spare)
   power_grows_with_base(share, share + 1, spare)
-  cancel(
-    1,
-    share.power(spare),
-    (share + 1).power(spare),
-    (share + 1).power(n),
-    Int(2).power(bits) * share.power(n),
-  )
 }
 
 proof fn count_is_short(n: Int) {
@@ -181,7 +145,6 @@ proof fn count_is_short(n: Int) {
   claim leb128.encoding(n).size <= if n < 1 << 14 { 2 } else { 3 + n / (1 << 21) }
 
   if n >= 128 { count_is_short(n / 128) }
-  unfold leb128.encoding(n) 4
 }
 
 proof fn add_framing(
@@ -202,18 +165,6 @@ proof fn add_framing(
   power_of_sum(2, 8 * words, 8 * framing)
   power_of_sum(2, rounding, overhead - rounding)
   power_grows_with_exponent(2, 8 * framing, overhead - rounding)
-  products_are_ordered(
-    Int(256).power(words) * frequencies,
-    Int(2).power(rounding) * totals,
-    Int(2).power(8 * framing),
-    Int(2).power(overhead - rounding),
-  )
-}
-
-proof fn chain(a: Int, low: Int, high: Int, factor: Int, b: Int) {
-  require low >= 1, b >= 0, a * low <= high * b, high <= factor * low
-
-  claim a <= factor * b
 }
 
 proof fn cancel(factor: Int, low: Int, high: Int, a: Int, b: Int) {

@@ -99,7 +99,6 @@ fn boundaries_of(frequencies: [Int], total: Total) -> List<Int> {
   for index, frequency in frequencies {
     invariant units == frequencies[..index].sum() and boundaries.size == index + 1
     invariant boundaries[index] == units * slot_count / total
-    invariant every done in 0..=index { boundaries[done] == boundary_before(frequencies, done) }
     invariant every high in 0..=index {
       every low in 0..=high { 0 <= boundaries[low] <= boundaries[high] }
     }

@@ -17,12 +17,7 @@ pub fn SumTree.of(counts: [Int]) -> SumTree {
   claim never panics
 
   var width = 1
-  while width < counts.size {
-    invariant is_power_of_two(width)
-
-    width *= 2
-  }
-
+  while width < counts.size { width *= 2 }
   var nodes = List.filled(2 * width, 0)
   nodes[width..width + counts.size].copy_from(counts)
   prove nodes[width..width + counts.size] == counts
