@@ -1,5 +1,5 @@
 // Laws that involve several calls. This file is only here for its proofs, and users can't import
-// it.
+// it. The laws about the eight `encode` and `decode` functions are in proofs/round_trip.stet.
 
 import leb128
 import ./ans { Adaptive, Alphabet, Choices, Decoder, Encoder, Prediction, Table }
@@ -74,6 +74,16 @@ pub fn is_accepted_by_each_kind(
     accepts(Adaptive.with_counts(alphabet, counts, learning), symbol),
     accepts(Choices.new(copy alphabet.symbols(), counts), symbol),
   )
+}
+
+// A table that's fitted to a message accepts each of its symbols, and so does a new adaptive model.
+pub fn fitted_models_accept(take listed: List<Int>, sample: [Int], symbol: Int) -> Bool {
+  claim if succeeds and sample.has(symbol) { result }
+  claim never panics
+
+  alphabet = Alphabet.of(listed)
+  accepts(Table.new(alphabet, alphabet.count(sample)), symbol)
+    and accepts(Adaptive.new(alphabet), symbol)
 }
 
 // However much an adaptive model has learned, and however often it has halved, it accepts just the
