@@ -123,6 +123,17 @@ spec fn odds_given(prediction: AnyPrediction, symbol: Int) -> Odds? {
   }
 }
 
+// Even damaged bytes give only a possible symbol, which a user's `update` may rely on.
+pub fn decode_mixed(edit decoder: Decoder, prediction: AnyPrediction) -> Int {
+  claim if succeeds { odds_given(prediction, result) is not none }
+
+  match prediction {
+    :fixed(model) => decoder.next(model)
+    :learner(model) => decoder.next(model)
+    :choices(model) => decoder.next(model)
+  }
+}
+
 // An Encoder writes the format's bytes, within the overhead, however its predictions are mixed.
 pub fn encode_mixed(steps: [(AnyPrediction, Int)]) -> List<u8> {
   spec message = steps.map(step => odds_given(step.0, step.1))

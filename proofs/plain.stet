@@ -217,6 +217,7 @@ pub fn decode_choices<State: Owned + Copy, S: Equal + Copy + Owned, E>(
   symbols
 }
 
+// Decoder.next, with its claim narrowed to one message, which keeps the loops' proofs short.
 fn next<P: Prediction>(
   edit decoder: Decoder,
   prediction: P,

@@ -7,7 +7,7 @@ import /src/odds { Odds, bytes_for, is_possible }
 import /src/static_table { static_odds }
 import ./output_size { is_within_overhead, stays_within_overhead }
 import ./plain
-import ./run { Run, run_choices, run_model }
+import ./run { Run, updated }
 
 pub data Trip { bytes: List<u8>, decoded: List<Int> }
 
@@ -143,4 +143,47 @@ pub fn built_choices_read_back(
 
   run = run_choices(symbols, start, predict, update)
   choices_trip(symbols, start, predict, update, symbols.size, run).decoded
+}
+
+// A model has a run on any symbols for which its own functions succeed.
+fn run_model<State: Owned + Copy, P: Prediction, E>(
+  symbols: [P.Symbol],
+  start: State,
+  predict: pure fn(State) -> read P fails E,
+  update: pure fn(edit State, P.Symbol) fails E,
+) -> ProofOnly<Run<State>> fails E {
+  claim if succeeds { result.follows(symbols, start, predict, update) }
+
+  var state = copy start, run: ProofOnly<Run<State>> = proof_only(Run { states: [start], odds: [] })
+  for i, symbol in symbols {
+    invariant run.follows(symbols[..i], start, predict, update) and identical(run.states[i], state)
+
+    _prediction = predict(state)
+    spec odds = _prediction.odds_of(symbol)
+    state = updated(state, symbol, update)
+    run = proof_only(Run { states: run.states + [state], odds: run.odds + [odds] })
+  }
+
+  run
+}
+
+fn run_choices<State: Owned + Copy, S: Equal + Copy + Owned, E>(
+  symbols: [S],
+  start: State,
+  predict: pure fn(State) -> Choices<S> fails E,
+  update: pure fn(edit State, S) fails E,
+) -> ProofOnly<Run<State>> fails E {
+  claim if succeeds { result.follows(symbols, start, predict, update) }
+
+  var state = copy start, run: ProofOnly<Run<State>> = proof_only(Run { states: [start], odds: [] })
+  for i, symbol in symbols {
+    invariant run.follows(symbols[..i], start, predict, update) and identical(run.states[i], state)
+
+    _prediction = predict(state)
+    spec odds = _prediction.odds_of(symbol)
+    state = updated(state, symbol, update)
+    run = proof_only(Run { states: run.states + [state], odds: run.odds + [odds] })
+  }
+
+  run
 }

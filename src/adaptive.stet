@@ -1,6 +1,6 @@
 import ./alphabet { Alphabet }
 import ./counts { ModelError, are_scaled, can_scale, scale }
-import ./odds { Odds, is_possible, odds_at }
+import ./odds { Odds, are_slots_for, is_possible, odds_at }
 import ./prediction { Prediction }
 import ./slots { Slot, Slots, Total, is_fair_share, max_total, unit_at }
 import ./sum_tree { SumTree }
@@ -115,6 +115,7 @@ pub Adaptive<S> is Prediction {
   }
 
   fn slots_of(self, symbol: S) -> Slots? {
+    claim are_slots_for(result, @odds_of(symbol))
     claim (result is not none)
       == (@alphabet.index_of(symbol) is some(at) and @frequencies()[at] > 0)
     claim if result is some(slots) {

@@ -1,5 +1,5 @@
 import ./counts { ModelError, are_scaled, can_scale, scale }
-import ./odds { Odds, odds_at }
+import ./odds { Odds, are_slots_for, odds_at }
 import ./prediction { Prediction }
 import ./slots {
   Slot, Slots, Total, boundaries_rise, boundary_before, is_fair_share, max_total, unit_at,
@@ -41,6 +41,7 @@ pub Choices<S> is Prediction {
   }
 
   fn slots_of(self, symbol: S) -> Slots? {
+    claim are_slots_for(result, @odds_of(symbol))
     claim (result is not none)
       == any index in 0..@symbols.size { @symbols[index] == symbol and @frequencies[index] > 0 }
     claim if result is some(slots) {

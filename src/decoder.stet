@@ -84,8 +84,6 @@ pub fn Decoder.next<P: Prediction>(edit self, prediction: P) -> P.Symbol fails D
     }
   }
 
-  // Even damaged bytes give only a possible symbol, which a user's `update` may rely on.
-  claim if succeeds { prediction.odds_of(result) is not none }
   claim if fails { identical(self, old self) }
   claim never panics
   claim terminates

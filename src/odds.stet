@@ -23,6 +23,13 @@ pub spec fn Odds.slots(self) -> Slots {
   Slots { start: @below * (1 << 32) / @total, end: (@below + @frequency) * (1 << 32) / @total }
 }
 
+pub spec fn are_slots_for(slots: Slots?, given: Odds?) -> Bool {
+  match given {
+    some(odds) => slots == odds.slots()
+    none => slots is none
+  }
+}
+
 // Whether a model gave a chance to every symbol in a message.
 pub spec fn is_possible(message: [Odds?]) -> Bool {
   every odds in message { odds is not none }

@@ -4,7 +4,9 @@ import ./odds { Odds }
 import ./slots { Slot, Slots }
 
 // How likely each symbol is to come next. Only this package's types can be predictions, since a
-// message decodes only if the two members agree exactly.
+// message decodes only if the two members agree exactly. An importer's release proves the claims
+// here again, for its own types of symbol, so put any that it doesn't need on the three types
+// instead.
 pub trait Prediction {
   type Symbol: Equal + Owned
 
@@ -13,17 +15,12 @@ pub trait Prediction {
 
   // The symbol's share of the 2^32 slots, or none if it's impossible.
   slots_of(self, symbol: Self.Symbol) -> Slots? uses nothing
-    claim match @odds_of(symbol) {
-      some(odds) => result == odds.slots()
-      none => result is none
-    }
     claim never panics
     claim terminates
 
   // The symbol that a slot belongs to, and all of its slots.
   internal symbol_at(self, slot: Slot) -> (Self.Symbol, Slots) uses nothing
     claim result.1.has(slot)
-    claim @odds_of(result.0) is not none
     claim every symbol: Self.Symbol {
       if @slots_of(symbol) is some(slots) and slots.has(slot) { result == (symbol, slots) }
     }

@@ -1,6 +1,6 @@
 import ./alphabet { Alphabet }
 import ./counts { ModelError, are_scaled, can_scale, scale }
-import ./odds { Odds, odds_at }
+import ./odds { Odds, are_slots_for, odds_at }
 import ./prediction { Prediction }
 import ./slots {
   Slot, Slots, Total, boundary, boundary_before, is_fair_share, max_total, slot_bits, slot_count,
@@ -68,6 +68,7 @@ pub Table<S> is Prediction {
   }
 
   fn slots_of(self, symbol: S) -> Slots? {
+    claim are_slots_for(result, @odds_of(symbol))
     claim if result is some(slots) {
       @alphabet.index_of(symbol) is some(at)
         and is_fair_share(slots.size(), @frequencies[at], @total)
