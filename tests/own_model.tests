@@ -75,3 +75,25 @@ test "a state that can't be copied reads back too" (lamps: [Bool]) {
   expect ans.decode(bytes, Lamp { was_on: false }, lamp => kept[Int(lamp.was_on)], Lamp.update)
     == lamps
 }
+
+test "a message can mix all three kinds of prediction" (tosses: [(Bool, Bool, Bool)]) {
+  alphabet = ans.Alphabet<Bool>.of([false, true])
+  (fixed, choices) = (ans.Table.new(alphabet, [9, 1]), Choices<Bool>.new([true, false], [2, 5]))
+  var encoder = ans.Encoder.new(), learner = ans.Adaptive.new(alphabet)
+  for (first, second, third) in tosses {
+    encoder.put(fixed, first)
+    encoder.put(learner, second)
+    encoder.put(choices, third)
+    learner.update(second)
+  }
+
+  bytes = encoder.finish()
+  var decoder = ans.Decoder.new(bytes)
+  learner = ans.Adaptive.new(alphabet)
+  for toss in tosses {
+    expect (decoder.next(fixed), decoder.next(learner), decoder.next(choices)) == toss
+    learner.update(toss.1)
+  }
+
+  expect decoder.finish() succeeds
+}
