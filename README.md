@@ -93,14 +93,20 @@ A block is coded from its last symbol to its first, beginning with `x = 2^47`. F
 The block is the final x in 8 bytes, followed by the spilled words, the latest first. Both are big-endian.
 
 ## What's proved, and what's tested
-These are proved for all three kinds of prediction, with Int as the type of symbol.
-- A Decoder returns the symbols that an Encoder was given, if it gets the same prediction for each (proved.stet).
-- Scaling and halving never make a possible symbol impossible. A new model refuses just the symbols that weren't given a count above zero, and a refusal leaves the Encoder as it was.
-- No bytes make `decode_static`, `decode_adaptive`, `Decoder.new` or `Decoder.next` panic, unless memory runs out. Your own `predict` and `update` are up to you.
-- The two kinds of rounding cost no more than the table above says (src/overhead.stet and `is_fair_share`).
+These are proved for all three kinds of prediction, with Int as the type of symbol. None of them covers running out of memory. For a model of your own, the first four cover any `predict` and `update` that succeed on the whole message, with a state that's made of a list of numbers and a list of predictions.
+- **The round trip.** Each of the four `decode` functions returns the symbols that its `encode` was given, from the same starting model, if `max_symbols` allows that many (proofs/round_trip.stet). A Decoder does the same for an Encoder, if it gets the same prediction for each symbol, all of one kind (proved.stet).
+- **The bytes.** The `encode` functions and an Encoder write exactly what the format above says, for the model's frequencies. Counts are scaled by the formula in NOTES.md, and an adaptive model learns as `Learning` says.
+- **The overhead.** Their output is within the formula above, with both of its figures (proofs/output_size.stet). The two kinds of rounding cost no more than its table says.
+- **Refusals.** A message is refused just if its model calls one of its symbols impossible, and a refusal leaves an Encoder as it was. A new model refuses just the symbols that weren't given a count above zero. However much an adaptive model has learned and halved, it refuses just those of them that it hasn't been shown since. Making an alphabet or a model fails only on a repeated symbol, on counts that can't be scaled or don't match the symbols, or on a limit that's too low.
+- **No panics.** Making an alphabet or a model, `Adaptive.update`, `Encoder.put`, `Encoder.finish`, `Decoder.new`, `Decoder.next` and the static and adaptive `encode` and `decode` functions never panic and always end, whatever the counts, symbols or bytes. The other four are proved the same way for two sample models: one goes through any predictions that it keeps, and one builds Choices from any lists. Your own `predict` and `update` are up to you.
+- **Damaged bytes** give no more than `max_symbols` symbols, and `Decoder.next` gives only one that its prediction calls possible.
+
+One limit is checked at run time: an Encoder panics if it's given more than 2^56 symbols, which would take decades.
 
 These are only tested.
-- The round trip through the eight `encode` and `decode` functions, which are short loops around an Encoder or a Decoder, and with other types of symbol.
-- The overhead formula as a whole, and its smaller figure for small totals.
-- That scaled counts keep their proportions, and that an adaptive model learns as `Learning` says.
-- That the bytes follow the format above, by a plain second coder and by fixed samples. The package uses only integers, but the tests have run on just one kind of machine.
+- Other types of symbol, a state that can't be copied, and reading back a message that mixes kinds of prediction.
+- What happens when your `predict` or `update` fails, and which error a refusal gives. Of an `Impossible`'s position, only `Encoder.put`'s is proved.
+- That cut, flipped or extra bytes are refused, on sample messages of one block and of three. Not all damage can be noticed.
+- The default `Learning`, and that the compiled code gives the same bytes as a plain second coder and some fixed samples. The package uses only integers, but the tests have run on just one kind of machine.
+
+The proofs reach the eight `encode` and `decode` functions through stand-ins in proofs/plain.stet, which are proved to do the same. If you change one of those loops, change its stand-in to match.
