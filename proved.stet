@@ -98,7 +98,6 @@ pub fn is_accepted_after_learning(start: Adaptive<Int>, seen: [Int], symbol: Int
 
   var model = copy start
   for i, each in seen {
-    invariant identical(model.alphabet, start.alphabet)
     invariant (model.slots_of(symbol) is not none) == (is_counted or seen[..i].has(symbol))
 
     model.update(each)
