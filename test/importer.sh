@@ -20,14 +20,28 @@ fn chosen<S: Equal + Copy + Owned>(symbols: List<S>) -> List<S> {
   ans.decode(bytes, (), _ => choices, (edit _, _) => {}, 2)
 }
 
+fn keyed<S: Key + Copy + Owned>(symbols: List<S>) -> List<S> {
+  fixed = Table.new(Alphabet.of(symbols), [1, 2])
+  learner = Adaptive.new(Alphabet.of(symbols))
+  unpacked = ans.decode_static(ans.encode_static(symbols, fixed), fixed, 2)
+  chosen(ans.decode_adaptive(ans.encode_adaptive(unpacked, learner), learner, 2))
+}
+
+type Tree = leaf | branch(List<Tree>)
+type Ratio { top: Int, bottom: Int }
+
+Ratio is Equal {
+  fn equals(self, other: Self) -> Bool { @top * other.bottom == other.top * @bottom }
+}
+
 fn main() {
   words: List<Text> = ["yes", "no"]
-  fixed = Table.new(Alphabet.of(words), [1, 2])
-  learner = Adaptive.new(Alphabet.of(words))
-  is_right = ans.decode_static(ans.encode_static(words, fixed), fixed, 2) == words
-    and ans.decode_adaptive(ans.encode_adaptive(words, learner), learner, 2) == words
-    and chosen(words) == words
+  trees: List<Tree> = [:leaf, :branch([:leaf])]
+  ratios: List<Ratio> = [Ratio { top: 1, bottom: 2 }, Ratio { top: 3, bottom: 4 }]
+  is_right = keyed(words) == words
+    and keyed(trees) == trees
     and chosen<F64>([0.5, 1.5]) == [0.5, 1.5]
+    and chosen(ratios) == ratios
   if not is_right { panic("the symbols didn't read back") }
 }
 END
