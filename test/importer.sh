@@ -17,7 +17,9 @@ import you/ans { Adaptive, Alphabet, Choices, Table }
 fn chosen<S: Equal + Copy + Owned>(symbols: List<S>) -> List<S> {
   choices = Choices.new(symbols, [1, 2])
   bytes = ans.encode(symbols, (), _ => choices, (edit _, _) => {})
-  ans.decode(bytes, (), _ => choices, (edit _, _) => {}, 2)
+  unpacked = ans.decode(bytes, (), _ => choices, (edit _, _) => {}, 2)
+  repacked = ans.encode_choices(unpacked, (), _ => choices, (edit _, _) => {})
+  ans.decode_choices(repacked, (), _ => choices, (edit _, _) => {}, 2)
 }
 
 fn keyed<S: Key + Copy + Owned>(symbols: List<S>) -> List<S> {
@@ -34,14 +36,29 @@ Ratio is Equal {
   fn equals(self, other: Self) -> Bool { @top * other.bottom == other.top * @bottom }
 }
 
+// Nothing can be proved of this type's `==`, which may panic, may never end, and follows no law. So
+// if a program that uses it passes, the package asks nothing of any symbol's `==`.
+type Unruly { number: Int }
+
+Unruly is Equal {
+  fn equals(self, other: Self) -> Bool {
+    if other.number < 0 { panic("it's negative") }
+    var rest = @number
+    while rest != 0 { rest -%= 2 }
+    @number == other.number % 100
+  }
+}
+
 fn main() {
   words: List<Text> = ["yes", "no"]
   trees: List<Tree> = [:leaf, :branch([:leaf])]
   ratios: List<Ratio> = [Ratio { top: 1, bottom: 2 }, Ratio { top: 3, bottom: 4 }]
+  unruly: List<Unruly> = [Unruly { number: 2 }, Unruly { number: 4 }]
   is_right = keyed(words) == words
     and keyed(trees) == trees
     and chosen<F64>([0.5, 1.5]) == [0.5, 1.5]
     and chosen(ratios) == ratios
+    and chosen(unruly) == unruly
   if not is_right { panic("the symbols didn't read back") }
 }
 END
