@@ -7,6 +7,7 @@ import ans {
 }
 import /src/adaptive { adaptive_odds, has_learned }
 import /src/odds { bytes_for, is_possible, slots_for }
+import /src/prediction { gives_back }
 import /src/static_table { static_odds }
 import ./run { Run }
 
@@ -227,6 +228,7 @@ fn next<P: Prediction>(
   proved require decoder.holds(rest, [])
     and 0 < rest.size <= 1 << 48
     and prediction.slots_of(_expected) == rest[0]
+    and gives_back(prediction, _expected)
 
   claim succeeds and result == _expected and decoder.holds(rest[1..], [])
 

@@ -2,6 +2,7 @@
 
 import ans { Prediction }
 import /src/odds { Odds, are_slots_for }
+import /src/prediction { gives_back }
 
 // The model's state before each symbol and after the last, and the odds that it gave each symbol.
 pub spec data Run<State: Owned + Copy> { states: List<State>, odds: List<Odds?> }
@@ -23,6 +24,7 @@ pub spec fn Run.follows<State: Owned + Copy, P: Prediction, E>(
         and predict(@states[i]) returns prediction
         and prediction.odds_of(symbol) == @odds[i]
         and are_slots_for(prediction.slots_of(symbol), @odds[i])
+        and gives_back(prediction, symbol)
         and updated(@states[i], symbol, update) returns _
         and updated(@states[i], symbol, update) returns next
         and identical(next, @states[i + 1])

@@ -123,6 +123,9 @@ pub Adaptive<S> is Prediction {
         and is_fair_share(slots.size(), @frequencies()[at], @frequencies().sum())
     }
 
+    claim never panics
+    claim terminates
+
     index = try @alphabet.index_of(symbol)
     frequency = @tree.counts()[index]
     if frequency == 0 { return none }
@@ -130,6 +133,13 @@ pub Adaptive<S> is Prediction {
   }
 
   fn symbol_at(self, slot: Slot) -> (S, Slots) {
+    claim every symbol: S {
+      if @slots_of(symbol) is some(slots) and slots.has(slot) { result == (symbol, slots) }
+    }
+
+    claim never panics
+    claim terminates
+
     (index, below) = @tree.find(unit_at(slot, @total()))
     (@alphabet.symbols()[index], Slots.of_frequency(below, @tree.counts()[index], @total()))
   }

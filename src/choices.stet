@@ -54,6 +54,9 @@ pub Choices<S> is Prediction {
       }
     }
 
+    claim never panics
+    claim terminates
+
     var below = 0
     for index, frequency in @frequencies {
       invariant below == @frequencies[..index].sum()
@@ -69,6 +72,13 @@ pub Choices<S> is Prediction {
   }
 
   fn symbol_at(self, slot: Slot) -> (S, Slots) {
+    claim every symbol: S {
+      if @slots_of(symbol) is some(slots) and slots.has(slot) { result == (symbol, slots) }
+    }
+
+    claim never panics
+    claim terminates
+
     unit = unit_at(slot, @total)
     var index = 0, below = 0
     while below + @frequencies[index] <= unit {

@@ -3,7 +3,7 @@
 import leb128
 import system
 import ./format { block_size, block_state, message_bytes, state_size, unread_bytes }
-import ./prediction { Prediction }
+import ./prediction { Prediction, gives_back }
 import ./slots { Slots }
 import ./state { State, empty_state, pop, push_is_reversible, pushed, spilled_bytes, top_slot }
 
@@ -77,7 +77,8 @@ pub fn Decoder.next<P: Prediction>(edit self, prediction: P) -> P.Symbol fails D
       every expected: P.Symbol {
         if (old self).holds(message, after)
             and message.size > 0
-            and prediction.slots_of(expected) == message[0] {
+            and prediction.slots_of(expected) == message[0]
+            and gives_back(prediction, expected) {
           succeeds and result == expected and @holds(message[1..], after)
         }
       }

@@ -5,8 +5,8 @@ import ./slots { Slot, Slots }
 
 // How likely each symbol is to come next. Only this package's types can be predictions, since a
 // message decodes only if the two members agree exactly. An importer's release proves the claims
-// here again, for its own types of symbol, so put any that it doesn't need on the three types
-// instead.
+// here again, for its own types of symbol, and can't be built if one fails. So any claim that
+// involves a symbol's `==` goes on the three types instead.
 pub trait Prediction {
   type Symbol: Equal + Owned
 
@@ -15,15 +15,17 @@ pub trait Prediction {
 
   // The symbol's share of the 2^32 slots, or none if it's impossible.
   slots_of(self, symbol: Self.Symbol) -> Slots? uses nothing
-    claim never panics
-    claim terminates
 
   // The symbol that a slot belongs to, and all of its slots.
   internal symbol_at(self, slot: Slot) -> (Self.Symbol, Slots) uses nothing
     claim result.1.has(slot)
-    claim every symbol: Self.Symbol {
-      if @slots_of(symbol) is some(slots) and slots.has(slot) { result == (symbol, slots) }
+}
+
+// Whether each of the symbol's slots decodes to it.
+pub spec fn gives_back<P: Prediction>(prediction: P, symbol: P.Symbol) -> Bool {
+  every slot: Slot {
+    if prediction.slots_of(symbol) is some(slots) and slots.has(slot) {
+      prediction.symbol_at(slot) == (symbol, slots)
     }
-    claim never panics
-    claim terminates
+  }
 }

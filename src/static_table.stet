@@ -74,12 +74,22 @@ pub Table<S> is Prediction {
         and is_fair_share(slots.size(), @frequencies[at], @total)
     }
 
+    claim never panics
+    claim terminates
+
     index = try @alphabet.index_of(symbol)
     (start, end) = (@boundaries[index], @boundaries[index + 1])
     if start < end { Slots { start, end } } else { none }
   }
 
   fn symbol_at(self, slot: Slot) -> (S, Slots) {
+    claim every symbol: S {
+      if @slots_of(symbol) is some(slots) and slots.has(slot) { result == (symbol, slots) }
+    }
+
+    claim never panics
+    claim terminates
+
     bucket = @buckets[slot >> @bucket_shift]
     index = index_at(@boundaries, slot, bucket.first, bucket.last)
     (@alphabet.symbols()[index], Slots { start: @boundaries[index], end: @boundaries[index + 1] })
