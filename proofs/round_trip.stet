@@ -9,17 +9,17 @@ import ./output_size { is_within_overhead, stays_within_overhead }
 import ./plain
 import ./run { Run, updated }
 
-pub data Trip { bytes: List<u8>, decoded: List<Int> }
+pub data Trip<S: Equal + Owned> { bytes: List<u8>, decoded: List<S> }
 
 // The symbols came back, from the bytes that the format gives their odds, and those were few
 // enough.
-spec fn Trip.is_right(self, symbols: [Int], message: [Odds?]) -> Bool {
+spec fn Trip.is_right(self, symbols: [S], message: [Odds?]) -> Bool {
   @decoded == symbols and @bytes == bytes_for(message) and is_within_overhead(@bytes, message)
 }
 
 // A message is refused just if it has an impossible symbol, and otherwise the trip is right. The
 // next three laws say the same of the other kinds of model.
-pub fn static_trip(symbols: [Int], model: Table<Int>, max_symbols: Size) -> Trip {
+pub fn static_trip(symbols: [Int], model: Table<Int>, max_symbols: Size) -> Trip<Int> {
   require symbols.size <= max_symbols
 
   claim succeeds == every symbol in symbols { model.odds_of(symbol) is not none }
@@ -33,7 +33,7 @@ pub fn static_trip(symbols: [Int], model: Table<Int>, max_symbols: Size) -> Trip
   Trip { bytes, decoded: ans.decode_static(bytes, model, max_symbols) }
 }
 
-pub fn adaptive_trip(symbols: [Int], start: Adaptive<Int>, max_symbols: Size) -> Trip {
+pub fn adaptive_trip(symbols: [Int], start: Adaptive<Int>, max_symbols: Size) -> Trip<Int> {
   require symbols.size <= max_symbols
 
   claim succeeds == every symbol in symbols { start.odds_of(symbol) is not none }
@@ -48,14 +48,14 @@ pub fn adaptive_trip(symbols: [Int], start: Adaptive<Int>, max_symbols: Size) ->
   Trip { bytes, decoded: ans.decode_adaptive(bytes, start, max_symbols) }
 }
 
-fn kept_trip<State: Owned + Copy, P: Prediction of Int, E>(
-  symbols: [Int],
+fn kept_trip<State: Owned + Copy, P: Prediction, E>(
+  symbols: [P.Symbol],
   start: State,
   predict: pure fn(State) -> read P fails E,
-  update: pure fn(edit State, Int) fails E,
+  update: pure fn(edit State, P.Symbol) fails E,
   max_symbols: Size,
   run: ProofOnly<Run<State>>,
-) -> Trip {
+) -> Trip<P.Symbol> {
   require symbols.size <= max_symbols
   proved require run.follows(symbols, start, predict, update)
 
@@ -68,14 +68,14 @@ fn kept_trip<State: Owned + Copy, P: Prediction of Int, E>(
   Trip { bytes, decoded: ans.decode(bytes, start, predict, update, max_symbols) }
 }
 
-fn choices_trip<State: Owned + Copy, E>(
-  symbols: [Int],
+fn choices_trip<State: Owned + Copy, S: Equal + Copy + Owned, E>(
+  symbols: [S],
   start: State,
-  predict: pure fn(State) -> Choices<Int> fails E,
-  update: pure fn(edit State, Int) fails E,
+  predict: pure fn(State) -> Choices<S> fails E,
+  update: pure fn(edit State, S) fails E,
   max_symbols: Size,
   run: ProofOnly<Run<State>>,
-) -> Trip {
+) -> Trip<S> {
   require symbols.size <= max_symbols
   proved require run.follows(symbols, start, predict, update)
 
@@ -138,6 +138,34 @@ pub fn built_choices_read_back(
   predict: pure fn(List<Int>) -> Choices<Int> fails ModelError,
   update: pure fn(edit List<Int>, Int) fails ModelError,
 ) -> List<Int> {
+  claim never fails DecodeError
+  claim if succeeds { result == symbols }
+
+  run = run_choices(symbols, start, predict, update)
+  choices_trip(symbols, start, predict, update, symbols.size, run).decoded
+}
+
+// Floats can be equal and yet be told apart, as 0.0 and -0.0 are. So these two laws hold only if
+// `update` is shown the very same value in both directions.
+pub fn kept_floats_read_back(
+  symbols: [F64],
+  start: Memory<Choices<F64>>,
+  predict: pure fn(Memory<Choices<F64>>) -> read Choices<F64> fails ModelError,
+  update: pure fn(edit Memory<Choices<F64>>, F64) fails ModelError,
+) -> List<F64> {
+  claim never fails DecodeError
+  claim if succeeds { result == symbols }
+
+  run = run_model(symbols, start, predict, update)
+  kept_trip(symbols, start, predict, update, symbols.size, run).decoded
+}
+
+pub fn built_floats_read_back(
+  symbols: [F64],
+  start: List<Int>,
+  predict: pure fn(List<Int>) -> Choices<F64> fails ModelError,
+  update: pure fn(edit List<Int>, F64) fails ModelError,
+) -> List<F64> {
   claim never fails DecodeError
   claim if succeeds { result == symbols }
 
