@@ -18,5 +18,5 @@
 - An adaptive model is refused if its limit is under twice the sum of its alphabet's size and its increment.
 - Calling an adaptive model's `update` on a symbol whose count is 0 makes that symbol possible. On one outside the alphabet, it fails.
 - An Alphabet refuses a repeated symbol. Choices accepts one, and codes it by its first count above zero.
-- Symbols are matched by `==`. So in Choices, -0.0 decodes as the 0.0 that was listed, and NaN is impossible.
+- Symbols are matched by `==`. So in Choices, -0.0 decodes as the 0.0 that was listed, and NaN is impossible. A user's `update` is shown the listed symbol in both directions.
 - The `decode` functions refuse bytes that follow the message. A Decoder leaves them in `rest()`.

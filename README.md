@@ -61,7 +61,7 @@ fn main() {
 }
 ```
 
-`Encoder` and `Decoder` work a symbol at a time. Use them to mix alphabets in one message, to carry a model on to the next message, or to read a message that other bytes follow. demo/main.stet packs a picture's residuals and a game's ranked moves.
+`Encoder` and `Decoder` work a symbol at a time. Use them to mix alphabets in one message, to carry a model on to the next message, or to read a message that other bytes follow. If equal symbols can differ, as 0.0 and -0.0 or two Sets can, then after each `put` update your model with `prediction.as_decoded(symbol)`, which is what the Decoder will return. Import `Prediction` to call it. demo/main.stet packs a picture's residuals and a game's ranked moves.
 
 An Alphabet's symbols have to work as a Map's keys, while those of Choices only need `==`. Counts that add up to more than 2^24 are scaled down, but never to zero. So up to 2^24 symbols can be possible at once, or just under 2^23 in an adaptive model.
 
@@ -94,7 +94,7 @@ The block is the final x in 8 bytes, followed by the spilled words, the latest f
 
 ## What's proved, and what's tested
 These are proved for all three kinds of prediction, with Int as the type of symbol. None of them covers running out of memory. For a model of your own, the first four cover any `predict` and `update` that succeed on the whole message, with a state that's made of a list of numbers and a list of predictions.
-- **The round trip.** Each of the four `decode` functions returns the symbols that its `encode` was given, from the same starting model, if `max_symbols` allows that many (proofs/round_trip.stet). A Decoder does the same for an Encoder, if it gets the same prediction for each symbol, all of one kind (proved.stet).
+- **The round trip.** Each of the four `decode` functions returns the symbols that its `encode` was given, from the same starting model, if `max_symbols` allows that many (proofs/round_trip.stet). A Decoder does the same for an Encoder, if it gets the same prediction for each symbol, all of one kind (proved.stet). For a model of your own it's also proved with F64 symbols, which come back `==`, even if the model can tell 0.0 from -0.0.
 - **The bytes.** The `encode` functions and an Encoder write exactly what the format above says, for the model's frequencies. Counts are scaled by the formula in NOTES.md, and an adaptive model learns as `Learning` says.
 - **The overhead.** Their output is within the formula above, with both of its figures (proofs/output_size.stet). The two kinds of rounding cost no more than its table says.
 - **Refusals.** A message is refused just if its model calls one of its symbols impossible, and a refusal leaves an Encoder as it was. A new model refuses just the symbols that weren't given a count above zero. However much an adaptive model has learned and halved, it refuses just those of them that it hasn't been shown since. Making an alphabet or a model fails only on a repeated symbol, on counts that can't be scaled or don't match the symbols, or on a limit that's too low.

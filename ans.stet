@@ -83,7 +83,7 @@ fn count_predicted<S: Key + Copy + Owned>(edit model: Adaptive<S>, symbol: S) {
 
 // Encodes under a model of your own, which begins in the state `start`. Before each symbol,
 // `predict` picks one of the predictions that the model keeps. Then `update` tells the state which
-// symbol came. If either of them fails, so does this call.
+// symbol came, as the decoder will see it. If either of them fails, so does this call.
 pub fn encode<State: Owned, P: Prediction, E>(
   symbols: [P.Symbol],
   take start: State,
@@ -92,8 +92,10 @@ pub fn encode<State: Owned, P: Prediction, E>(
 ) -> List<u8> fails Impossible | E {
   var state = start, encoder = Encoder.new()
   for symbol in symbols {
-    encoder.put(predict(state), symbol)
-    update(edit state, symbol)
+    predicted = predict(state)
+    encoder.put(predicted, symbol)
+    decoded = predicted.as_decoded(symbol)
+    update(edit state, decoded)
   }
 
   encoder.finish()
@@ -129,8 +131,10 @@ pub fn encode_choices<State: Owned, S: Equal + Copy + Owned, E>(
 ) -> List<u8> fails Impossible | E {
   var state = start, encoder = Encoder.new()
   for symbol in symbols {
-    encoder.put(predict(state), symbol)
-    update(edit state, symbol)
+    predicted = predict(state)
+    encoder.put(predicted, symbol)
+    decoded = predicted.as_decoded(symbol)
+    update(edit state, decoded)
   }
 
   encoder.finish()

@@ -123,8 +123,10 @@ pub fn encode<State: Owned + Copy, P: Prediction, E>(
     invariant identical(state, run.states[i])
     invariant is_possible(message[..i]) and encoder.message() == slots_for(message)[..i]
 
-    encoder.put(predict(state), symbol)
-    update(edit state, symbol)
+    predicted = predict(state)
+    encoder.put(predicted, symbol)
+    decoded = predicted.as_decoded(symbol)
+    update(edit state, decoded)
   }
 
   encoder.finish()
@@ -180,8 +182,10 @@ pub fn encode_choices<State: Owned + Copy, S: Equal + Copy + Owned, E>(
     invariant identical(state, run.states[i])
     invariant is_possible(message[..i]) and encoder.message() == slots_for(message)[..i]
 
-    encoder.put(predict(state), symbol)
-    update(edit state, symbol)
+    predicted = predict(state)
+    encoder.put(predicted, symbol)
+    decoded = predicted.as_decoded(symbol)
+    update(edit state, decoded)
   }
 
   encoder.finish()
@@ -230,7 +234,10 @@ fn next<P: Prediction>(
     and prediction.slots_of(_expected) == rest[0]
     and gives_back(prediction, _expected)
 
-  claim succeeds and result == _expected and decoder.holds(rest[1..], [])
+  claim succeeds
+    and result == _expected
+    and identical(result, prediction.as_decoded(_expected))
+    and decoder.holds(rest[1..], [])
 
   decoder.next(prediction)
 }

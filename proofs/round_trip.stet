@@ -60,6 +60,7 @@ fn kept_trip<State: Owned + Copy, P: Prediction, E>(
   proved require run.follows(symbols, start, predict, update)
 
   claim succeeds == is_possible(run.odds)
+  claim never fails DecodeError
   claim if succeeds { result.is_right(symbols, run.odds) } by { stays_within_overhead(run.odds) }
 
   _ = plain.encode(symbols, start, predict, update, run) catch _ { [] }
@@ -80,6 +81,7 @@ fn choices_trip<State: Owned + Copy, S: Equal + Copy + Owned, E>(
   proved require run.follows(symbols, start, predict, update)
 
   claim succeeds == is_possible(run.odds)
+  claim never fails DecodeError
   claim if succeeds { result.is_right(symbols, run.odds) } by { stays_within_overhead(run.odds) }
 
   _ = plain.encode_choices(symbols, start, predict, update, run) catch _ { [] }
@@ -186,9 +188,9 @@ fn run_model<State: Owned + Copy, P: Prediction, E>(
   for i, symbol in symbols {
     invariant run.follows(symbols[..i], start, predict, update) and identical(run.states[i], state)
 
-    _prediction = predict(state)
-    spec odds = _prediction.odds_of(symbol)
-    state = updated(state, symbol, update)
+    prediction = predict(state)
+    spec odds = prediction.odds_of(symbol)
+    state = updated(state, prediction.as_decoded(symbol), update)
     run = proof_only(Run { states: run.states + [state], odds: run.odds + [odds] })
   }
 
@@ -207,9 +209,9 @@ fn run_choices<State: Owned + Copy, S: Equal + Copy + Owned, E>(
   for i, symbol in symbols {
     invariant run.follows(symbols[..i], start, predict, update) and identical(run.states[i], state)
 
-    _prediction = predict(state)
-    spec odds = _prediction.odds_of(symbol)
-    state = updated(state, symbol, update)
+    prediction = predict(state)
+    spec odds = prediction.odds_of(symbol)
+    state = updated(state, prediction.as_decoded(symbol), update)
     run = proof_only(Run { states: run.states + [state], odds: run.odds + [odds] })
   }
 

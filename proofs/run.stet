@@ -25,8 +25,8 @@ pub spec fn Run.follows<State: Owned + Copy, P: Prediction, E>(
         and prediction.odds_of(symbol) == @odds[i]
         and are_slots_for(prediction.slots_of(symbol), @odds[i])
         and gives_back(prediction, symbol)
-        and updated(@states[i], symbol, update) returns _
-        and updated(@states[i], symbol, update) returns next
+        and updated(@states[i], prediction.as_decoded(symbol), update) returns _
+        and updated(@states[i], prediction.as_decoded(symbol), update) returns next
         and identical(next, @states[i + 1])
     }
 }

@@ -132,6 +132,9 @@ pub Adaptive<S> is Prediction {
     Slots.of_frequency(@tree.sum_before(index), frequency, @total())
   }
 
+  // Keys that are equal can't be told apart.
+  fn as_decoded(self, symbol: S) -> S { symbol }
+
   fn symbol_at(self, slot: Slot) -> (S, Slots) {
     claim every symbol: S {
       if @slots_of(symbol) is some(slots) and slots.has(slot) { result == (symbol, slots) }

@@ -29,16 +29,15 @@ pub fn Choices.new(take symbols: List<S>, counts: [Int]) -> Choices<S> fails Mod
   Choices { symbols, total: frequencies.sum(), frequencies }
 }
 
+// The entry that a symbol is coded by.
+spec fn Choices.index_of(self, symbol: S) -> Int? {
+  range_list(0, @symbols.size).find_where(i => @symbols[i] == symbol and @frequencies[i] > 0)
+}
+
 pub Choices<S> is Prediction {
   Symbol = S
 
-  spec fn odds_of(self, symbol: S) -> Odds? {
-    indexes = range_list(0, @symbols.size)
-    odds_at(
-      @frequencies,
-      try indexes.find_where(i => @symbols[i] == symbol and @frequencies[i] > 0),
-    )
-  }
+  spec fn odds_of(self, symbol: S) -> Odds? { odds_at(@frequencies, try @index_of(symbol)) }
 
   fn slots_of(self, symbol: S) -> Slots? {
     claim are_slots_for(result, @odds_of(symbol))
@@ -71,9 +70,25 @@ pub Choices<S> is Prediction {
     none
   }
 
+  fn as_decoded(self, symbol: S) -> S {
+    claim identical(result, if @index_of(symbol) is some(at) { @symbols[at] } else { symbol })
+
+    for index, frequency in @frequencies {
+      if frequency > 0 and @symbols[index] == symbol { return @symbols[index] }
+    }
+
+    symbol
+  }
+
   fn symbol_at(self, slot: Slot) -> (S, Slots) {
     claim every symbol: S {
       if @slots_of(symbol) is some(slots) and slots.has(slot) { result == (symbol, slots) }
+    }
+
+    claim every at, listed in @symbols {
+      if boundary_before(@frequencies, at) <= slot < boundary_before(@frequencies, at + 1) {
+        identical(result.0, listed)
+      }
     }
 
     claim never panics

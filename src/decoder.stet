@@ -79,7 +79,10 @@ pub fn Decoder.next<P: Prediction>(edit self, prediction: P) -> P.Symbol fails D
             and message.size > 0
             and prediction.slots_of(expected) == message[0]
             and gives_back(prediction, expected) {
-          succeeds and result == expected and @holds(message[1..], after)
+          succeeds
+            and result == expected
+            and identical(result, prediction.as_decoded(expected))
+            and @holds(message[1..], after)
         }
       }
     }

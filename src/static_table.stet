@@ -82,6 +82,9 @@ pub Table<S> is Prediction {
     if start < end { Slots { start, end } } else { none }
   }
 
+  // Keys that are equal can't be told apart.
+  fn as_decoded(self, symbol: S) -> S { symbol }
+
   fn symbol_at(self, slot: Slot) -> (S, Slots) {
     claim every symbol: S {
       if @slots_of(symbol) is some(slots) and slots.has(slot) { result == (symbol, slots) }

@@ -1,6 +1,6 @@
 // Symbols that are `==` to a listed one, but that a model can tell from it.
 
-import ans { Choices }
+import ans { Choices, Prediction }
 
 // A level tends to keep moving the way that it last moved.
 fn steps(is_falling: Bool) -> Choices<F64> {
@@ -23,4 +23,17 @@ test "nor does a set that's in another order" {
   sent = [Set.of([2, 1]), Set.of([3]), Set.of([4])]
   bytes = ans.encode(sent, 0, led => kept[led], lead)
   expect ans.decode(bytes, 0, led => kept[led], lead) == sent
+}
+
+test "as_decoded gives the very bits that a Decoder does" (zeros: [(Bool, Bool)]) {
+  listed = zeros.map(((is_negative, _)) => if is_negative { -0.0 } else { 0.0 }) + [0.0]
+  choices = Choices.new(listed, zeros.map(((_, is_possible)) => Int(is_possible)) + [1])
+  sent = each(0.0, -0.0)
+  var encoder = ans.Encoder.new()
+  encoder.put(choices, sent)
+  bytes = encoder.finish()
+
+  var decoder = ans.Decoder.new(bytes)
+  expect decoder.next(choices).bits() == choices.as_decoded(sent).bits()
+  expect choices.as_decoded(2.5) == 2.5
 }
