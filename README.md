@@ -26,7 +26,7 @@ fn main() {
 
 - Decode with the same starting model. The bytes say how many symbols there are, but don't hold the model.
 - Pass `max_symbols` for bytes that you don't trust, since 8 bytes can hold 65,536 symbols.
-- Damage usually fails with a `DecodeError`, but may give wrong symbols. Add a checksum if you need to know.
+- Damage may fail with a `DecodeError`, or may give wrong symbols. That depends on the model: under 256 equal frequencies, nearly every flipped bit goes unnoticed. Add a checksum if you need to know.
 - Encoding a symbol that the model rules out fails with `Impossible`, which has its position.
 
 ## Models
@@ -106,7 +106,7 @@ One limit is checked at run time: an Encoder panics if it's given more than 2^56
 These are only tested.
 - Other types of symbol, a state that can't be copied, and reading back a message that mixes kinds of prediction.
 - What happens when your `predict` or `update` fails, and which error a refusal gives. Of an `Impossible`'s position, only `Encoder.put`'s is proved.
-- That cut, flipped or extra bytes are refused, on sample messages of one block and of three. Not all damage can be noticed.
+- That a cut message or an extra byte is refused, under generated counts. Flipped bits are refused under one very skewed set of counts, in messages of one block and of three, but that doesn't hold of other models.
 - The default `Learning`, and that the compiled code gives the same bytes as a plain second coder and some fixed samples. The package uses only integers, but the tests have run on just one kind of machine.
 
 The proofs reach the eight `encode` and `decode` functions through stand-ins in proofs/plain.stet, which are proved to do the same. If you change one of those loops, change its stand-in to match.

@@ -131,3 +131,44 @@ test "any bytes give only possible symbols, until the damage is noticed" (
     expect counts[symbol] > 0
   }
 }
+
+// The format has no checksum, and this is why README.md tells users to add one.
+test "under equal frequencies, a flipped word gives a wrong symbol and no error" {
+  flat = Table.new(Alphabet.of(plain.numbers(256)), List.filled(256, 1))
+  symbols = plain.skewed_sample(100, 256)
+  var bytes = ans.encode_static(symbols, flat)
+  bytes[50] ^= 1
+  expect ans.decode_static(bytes, flat) != symbols
+}
+
+type Few = List<u32> where it.size <= 40
+
+test "under any counts, a cut or an extra byte is refused" (drawn: Few, picks: Few, extra: u8) {
+  weights = drawn.map(count => Int(count) + 1) + [1]
+  symbols = picks.map(pick => Int(pick) % weights.size)
+  numbers = plain.numbers(weights.size)
+  check_ends(symbols, Table.new(Alphabet.of(numbers), weights), extra)
+  check_ends(symbols, Adaptive.with_counts(Alphabet.of(numbers), weights), extra)
+  check_ends(symbols, Choices.new(numbers, weights), extra)
+}
+
+fn check_ends<P: ans.Prediction>(symbols: [P.Symbol], model: P, extra: u8) {
+  bytes = ans.encode(symbols, (), _ => model, (edit _, _) => {})
+  expect ans.decode(bytes + [extra], (), _ => model, (edit _, _) => {}) fails :left_over
+  for size in 0..bytes.size {
+    expect ans.decode(bytes[..size], (), _ => model, (edit _, _) => {}) fails :truncated
+  }
+}
+
+type Symbol = Int where 0 <= it <= 6
+
+// The count of 5 is zero, and 6 isn't in the alphabet.
+test "a refusal names the first impossible symbol" (kind: Kind, drawn: [Symbol]) {
+  symbols = drawn.map(Int)
+  expect refused_at(kind, symbols) == symbols.find_where(symbol => symbol >= 5)
+}
+
+fn refused_at(kind: Kind, symbols: [Int]) -> Int? {
+  _ = encode(kind, symbols) catch ans.Impossible { position } { return position }
+  none
+}
