@@ -68,7 +68,7 @@ An Alphabet's symbols have to work as a Map's keys, while those of Choices only 
 With 256 symbols, bench/main.stet takes about 15 ns to encode one under a table and 10 ns to decode it, on one Xeon core. An adaptive model takes about 40 and 55 ns.
 
 ## Overhead
-A symbol's information is log2(T / f) bits, where f is its frequency and T is the total, as the model had them just then. For n symbols, whatever the model and the symbols are:
+A symbol's information is log2(T / f) bits, where f is its frequency and T is the total, as the model had them just then. If Choices lists a symbol twice, f is only its first frequency above zero, so merge repeats yourself. For n symbols, whatever the model and the symbols are:
 
     output bits <= information + 88 + 0.007 * n
 
@@ -104,7 +104,7 @@ These are proved for all three kinds of prediction, with Int as the type of symb
 One limit is checked at run time: an Encoder panics if it's given more than 2^56 symbols, which would take decades.
 
 These are only tested.
-- Other types of symbol, a state that can't be copied, and reading back a message that mixes kinds of prediction.
+- Other types of symbol, that a program which uses them can be released, a state that can't be copied, and reading back a message that mixes kinds of prediction.
 - What happens when your `predict` or `update` fails, and which error a refusal gives. Of an `Impossible`'s position, only `Encoder.put`'s is proved.
 - That a cut message or an extra byte is refused, under generated counts. Flipped bits are refused under one very skewed set of counts, in messages of one block and of three, but that doesn't hold of other models.
 - The default `Learning`, and that the compiled code gives the same bytes as a plain second coder and some fixed samples. The package uses only integers, but the tests have run on just one kind of machine.
