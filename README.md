@@ -94,7 +94,7 @@ The block is the final x in 8 bytes, followed by the spilled words, the latest f
 
 ## What's proved, and what's tested
 These are proved for all three kinds of prediction, with Int as the type of symbol. None of them covers running out of memory. For a model of your own, the first four cover any `predict` and `update` that succeed on the whole message, with a state that's made of a list of numbers and a list of predictions.
-- **The round trip.** Each of the four `decode` functions returns the symbols that its `encode` was given, from the same starting model, if `max_symbols` allows that many (proofs/round_trip.stet). A Decoder does the same for an Encoder, if it gets the same prediction for each symbol, all of one kind (proved.stet). For a model of your own it's also proved with F64 symbols, which come back `==`, even if the model can tell 0.0 from -0.0.
+- **The round trip.** Each of the four `decode` functions returns the symbols that its `encode` was given, from the same starting model, if `max_symbols` allows that many (proofs/round_trip.stet). A Decoder does the same for an Encoder, if it gets the same prediction for each symbol, all of one kind (proved.stet). For `decode` and `decode_choices` it's also proved with F64 symbols, which come back `==`, even if the model can tell 0.0 from -0.0.
 - **The bytes.** The `encode` functions and an Encoder write exactly what the format above says, for the model's frequencies. Counts are scaled by the formula in NOTES.md, and an adaptive model learns as `Learning` says.
 - **The overhead.** Their output is within the formula above, with both of its figures (proofs/output_size.stet). The two kinds of rounding cost no more than its table says.
 - **Refusals.** A message is refused just if its model calls one of its symbols impossible, and a refusal leaves an Encoder as it was. A new model refuses just the symbols that weren't given a count above zero. However much an adaptive model has learned and halved, it refuses just those of them that it hasn't been shown since. Making an alphabet or a model fails only on a repeated symbol, on counts that can't be scaled or don't match the symbols, or on a limit that's too low.
