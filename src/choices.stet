@@ -53,6 +53,10 @@ pub Choices<S> is Prediction {
       }
     }
 
+    claim every slot: Slot {
+      if result is some(slots) and slots.has(slot) { @symbol_at(slot) == (symbol, slots) }
+    }
+
     claim never panics
     claim terminates
 
@@ -81,13 +85,13 @@ pub Choices<S> is Prediction {
   }
 
   fn symbol_at(self, slot: Slot) -> (S, Slots) {
-    claim every symbol: S {
-      if @slots_of(symbol) is some(slots) and slots.has(slot) { result == (symbol, slots) }
-    }
-
+    // An importer's release relies on this function's claims, so they mustn't use `==` on symbols.
+    claim any at, listed in @symbols { @frequencies[at] > 0 and identical(result.0, listed) }
     claim every at, listed in @symbols {
       if boundary_before(@frequencies, at) <= slot < boundary_before(@frequencies, at + 1) {
         identical(result.0, listed)
+          and result.1.start == boundary_before(@frequencies, at)
+          and result.1.end == boundary_before(@frequencies, at + 1)
       }
     }
 

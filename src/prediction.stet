@@ -5,8 +5,8 @@ import ./slots { Slot, Slots }
 
 // How likely each symbol is to come next. Only this package's types can be predictions, since a
 // message decodes only if their members agree exactly. An importer's release proves the claims
-// here again, for its own types of symbol, and can't be built if one fails. So any claim that
-// involves a symbol's `==` goes on the three types instead.
+// here again, for its own types of symbol, and can't be built if one fails. So none of them may
+// depend on a symbol's `==`.
 pub trait Prediction {
   type Symbol: Equal + Owned
 
