@@ -1,11 +1,7 @@
 # Notes
 
 ## Open questions about the spec
-- **Does running out of memory count as a crash on damaged input?** Under a model that's nearly certain, 8 bytes rightly decode to 65,536 symbols, so no decoder can tell a hostile message from a large one. Decoding takes `max_symbols`, which has no limit by default, as in Stet's other decoders, and `stet check` warns a server that leaves it out. Without it, 8 KB can decode to 65 million symbols. The alternative is to make every caller pass it.
-- **May a user's model work out its own cumulative frequencies?** We took it that it needn't. Its prediction function returns one of the package's three kinds of prediction, so that a slip in a user's arithmetic can't make a message that doesn't decode.
-- **Does "exactly what was encoded" mean `==`?** We took it so. Under Choices, a float's zero and a Set's order come back as they were listed, and a NaN is refused even if it has a count. Generic code can't compare more finely. The alternative is for Choices to take only keys, as an Alphabet does, so that users would code a float by its `bits()`.
-- **Is a symbol that Choices lists twice as likely as both of its counts together?** We took it that only the first above zero is its frequency. So under `[7, 7]` with counts `[1, 65535]`, each 7 costs 16 bits, though it's certain. Merging repeats would change stored messages, and merging or refusing them would compare every pair of symbols in each prediction.
-- **Should a program that says `must not panic` be able to call the package?** Today its release is refused, since that line doesn't use a package's claims. It can put `claim never panics` on its own functions instead. The alternative is to put the line on the package, whose guards would then have to be proved for every type of symbol.
+None.
 
 ## Rules that must always hold
 1. I get back exactly what I encoded, if I decode with the same starting model.
@@ -13,7 +9,9 @@
 3. My output is never longer than its information content plus the overhead that README.md states.
 4. A symbol that I gave a count can always be encoded, however the counts are scaled or halved.
 5. If my model calls a symbol impossible, I'm told so, and get no bytes for it.
-6. No bytes, however damaged, crash the decoder.
+6. No bytes, however damaged, crash loading or decoding.
+7. A model that I save and load codes every message to the same bytes as the original.
+8. A self-contained message gives back exactly my symbols. It's never more than one byte longer than the shorter of these, where each can be made: the saved fitted table followed by the message under it, or the message under equal frequencies.
 
 ## Other rules
 - Counts that are over the limit scale to `1 + count * (limit - possible symbols) / total`, rounded down, and 0 stays 0. Stored messages depend on this.
@@ -21,5 +19,12 @@
 - An adaptive model is refused if its limit is under twice the sum of its alphabet's size and its increment.
 - Calling an adaptive model's `update` on a symbol whose count is 0 makes that symbol possible. On one outside the alphabet, it fails.
 - An Alphabet refuses a repeated symbol. Choices accepts one, and codes it by its first count above zero.
-- Symbols are matched by `==`. So in Choices, -0.0 decodes as the 0.0 that was listed, and NaN is impossible. A user's `update` is shown the listed symbol in both directions.
+- Symbols are matched by `==`, which is all that "exactly" means. So in Choices, -0.0 decodes as the 0.0 that was listed, and NaN is impossible. A user's `update` is shown the listed symbol in both directions.
 - The `decode` functions refuse bytes that follow the message. A Decoder leaves them in `rest()`.
+- The `decode` functions have no limit on symbols unless I pass one. Decoding a self-contained message always takes one.
+- A user's model returns one of the package's predictions, and never its own cumulative frequencies.
+- Loading reports the first fault that it reads: the kind of model, then the alphabet's size, then the rest. It can't tell apart two alphabets of one size.
+- Saved frequencies that add up to more than their limit are refused as damaged, and not scaled.
+- A self-contained message whose table is cut is `truncated`. Any other fault in its table, such as another size of alphabet, is `damaged`.
+- An empty list makes a self-contained message under any alphabet, even an empty one.
+- An alphabet of over 2^24 symbols has no equal frequencies, so its self-contained messages carry a table unless they're empty. One with over 2^24 different symbols is refused.
