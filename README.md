@@ -32,7 +32,7 @@ fn main() {
 ## Models
 | Model | Made by | Coded by |
 |-|-|-|
-| Fixed frequencies | `Table.new(alphabet, counts)`. `alphabet.count(sample)` finds counts, and `frequencies` is what to store | `encode_static`, `decode_static` |
+| Fixed frequencies | `Table.new(alphabet, counts)`. `alphabet.count(sample)` finds counts | `encode_static`, `decode_static` |
 | Counts that learn | `Adaptive.new(alphabet)` or `Adaptive.with_counts(alphabet, counts)`. Both also take a `Learning { increment, limit }` | `encode_adaptive`, `decode_adaptive` |
 | Your own, which picks a Table, an Adaptive or Choices that it keeps | A state, `predict` and `update` | `encode`, `decode` |
 | Your own, which works out new counts for each symbol | The same, where `predict` returns `Choices.new(symbols, counts)` | `encode_choices`, `decode_choices` |
@@ -67,6 +67,14 @@ An Alphabet's symbols have to work as a Map's keys, while those of Choices only 
 
 With 256 symbols, bench/main.stet takes about 15 ns to encode one under a table and 10 ns to decode it, on one Xeon core. An adaptive model takes about 40 and 55 ns.
 
+## Saving a model
+`model.save()` gives a Table as bytes, and `Table.load(bytes, alphabet)` makes it again. The bytes don't hold the symbols, so load with the same alphabet, in the same order. Only its size can be checked.
+
+- `load` refuses bytes that follow the model. `load_first` returns them beside it, so models and messages can follow one another with no lengths between them.
+- A model takes at most 24 bytes, plus 9 for each run of neighbouring symbols that share a frequency. A frequency under 64 takes one byte.
+- A `LoadError` says if the bytes are `truncated`, hold the `wrong_kind` of model or have the `wrong_alphabet_size`. Other damage gives an error, or a different model that you could have made yourself.
+- Loading takes time and memory in proportion to your alphabet, whatever the bytes say.
+
 ## Overhead
 A symbol's information is log2(T / f) bits, where f is its frequency and T is the total, as the model had them just then. If Choices lists a symbol twice, f is only its first frequency above zero, so merge repeats yourself. For n symbols, whatever the model and the symbols are:
 
@@ -91,6 +99,16 @@ A block is coded from its last symbol to its first, beginning with `x = 2^47`. F
 2. Set x to `x / size * 2^32 + x % size + start`.
 
 The block is the final x in 8 bytes, followed by the spilled words, the latest first. Both are big-endian.
+
+### A saved model
+Each number here is a varint.
+1. One byte gives the kind: `T` (0x54) for a table.
+2. The alphabet's size follows.
+3. Then come the frequencies, in the alphabet's order, until every symbol has one. A run of n neighbouring symbols with the frequency f is the number `2 * f` if n is 1, and otherwise `2 * f + 1` followed by `n - 2`.
+
+A writer makes each run as long as it can, but a reader accepts shorter ones. It refuses a run that passes the alphabet's end, and a total that's 0 or over 2^24.
+
+So the table 90, 9, 1 is `54 03 b4 01 12 02` in hex.
 
 ## What's proved, and what's tested
 These are proved for all three kinds of prediction, with Int as the type of symbol. None of them covers running out of memory. For a model of your own, the first four cover any `predict` and `update` that succeed on the whole message, with a state that's made of a list of numbers and a list of predictions.

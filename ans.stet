@@ -12,6 +12,7 @@ import ./src/counts
 import ./src/decoder as decoding
 import ./src/encoder as encoding
 import ./src/prediction
+import ./src/saved
 import ./src/slots
 import ./src/static_table
 
@@ -32,6 +33,7 @@ pub type ModelError = counts.ModelError
 pub type UnknownSymbol = adaptive.UnknownSymbol
 pub type Impossible = encoding.Impossible
 pub type DecodeError = decoding.DecodeError
+pub type LoadError = saved.LoadError
 
 // Encodes every symbol under the same frequencies.
 pub fn encode_static<S: Key + Copy + Owned>(symbols: [S], model: Table<S>) -> List<u8>

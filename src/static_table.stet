@@ -1,7 +1,9 @@
+import cursor
 import ./alphabet { Alphabet }
 import ./counts { ModelError, are_scaled, can_scale, scale }
 import ./odds { Odds, are_slots_for, odds_at }
 import ./prediction { Prediction }
+import ./saved { LoadError }
 import ./slots {
   Slot, Slots, Total, boundary, boundary_before, is_fair_share, max_total, slot_bits, slot_count,
 }
@@ -11,7 +13,7 @@ const bucket_bits_per_symbol = 4
 const max_bucket_bits = 16
 
 // A static model, whose frequencies never change. They're in the alphabet's order, and passing them
-// to `Table.new` makes the same table again, so they're what to store beside a message.
+// to `Table.new` makes the same table again.
 pub type Table<S: Key + Copy + Owned> {
   pub readonly alphabet: Alphabet<S>,
   pub readonly frequencies: List<Int>,
@@ -53,6 +55,31 @@ pub fn Table.new(take alphabet: Alphabet<S>, counts: [Int]) -> Table<S> fails Mo
   bucket_shift = slot_bits - min(counts.size.bit_width() + bucket_bits_per_symbol, max_bucket_bits)
   buckets = buckets_of(boundaries, bucket_shift)
   Table { alphabet, frequencies, total, boundaries, buckets, bucket_shift }
+}
+
+// Returns bytes that hold the frequencies and the alphabet's size, but not its symbols.
+pub fn Table.save(self) -> List<u8> {
+  var bytes = List<u8>()
+  saved.put_header(edit bytes, :fixed, @alphabet.size())
+  saved.put_frequencies(edit bytes, @frequencies)
+  bytes
+}
+
+// Undoes `save`, given the same alphabet.
+pub fn Table.load(bytes: [u8], take alphabet: Alphabet<S>) -> Table<S> fails LoadError {
+  (model, rest) = Table.load_first(bytes, alphabet)
+  if not rest.is_empty() { fail :left_over }
+  model
+}
+
+// Loads the table at the front of `bytes`, and also returns the bytes that follow it.
+pub fn Table.load_first(bytes: [u8], take alphabet: Alphabet<S>) -> (Table<S>, [u8])
+    fails LoadError {
+  var input = cursor.new(bytes)
+  saved.read_header(edit input, :fixed, alphabet.size())
+  frequencies = saved.read_frequencies(edit input, alphabet.size(), max_total)
+  model = Table.new(alphabet, frequencies) catch _ { fail :damaged }
+  (model, input.rest)
 }
 
 // The odds of each symbol in a message.

@@ -40,14 +40,19 @@ pub fn adaptive_odds(symbols: [Int], start: [Int], increment: Int, limit: Int) -
   message
 }
 
-pub fn encode(message: [Odds]) -> List<u8> {
-  var bytes = List<u8>(), count: Int = message.size
-  while count >= 128 {
-    bytes.push(u8(128 + count % 128))
-    count /= 128
+pub fn varint(number: Int) -> List<u8> {
+  var bytes = List<u8>(), rest = number
+  while rest >= 128 {
+    bytes.push(u8(128 + rest % 128))
+    rest /= 128
   }
 
-  bytes.push(u8(count))
+  bytes.push(u8(rest))
+  bytes
+}
+
+pub fn encode(message: [Odds]) -> List<u8> {
+  var bytes = varint(message.size)
   for block in message.chunks(65_536) { bytes += encode_block(block) }
   bytes
 }
@@ -67,6 +72,27 @@ pub fn encode_block(block: [Odds]) -> List<u8> {
 
   backward.put_le64(u64(x))
   backward.reversed()
+}
+
+pub fn saved_table(frequencies: [Int]) -> List<u8> {
+  concat(["T", varint(frequencies.size), runs(frequencies)])
+}
+
+fn runs(frequencies: [Int]) -> List<u8> {
+  var bytes = List<u8>()
+  for run in frequencies.chunks_by(frequency => frequency) {
+    bytes += if run.size == 1 {
+      varint(2 * run[0])
+    } else {
+      varint(2 * run[0] + 1) + varint(run.size - 2)
+    }
+  }
+
+  bytes
+}
+
+pub fn run_count(frequencies: [Int]) -> Int {
+  numbers(frequencies.size).count(i => i == 0 or frequencies[i] != frequencies[i - 1])
 }
 
 pub fn information_bits(message: [Odds]) -> F64 {

@@ -1,0 +1,97 @@
+import ans { Alphabet, LoadError, Table }
+import ./plain
+
+type Weather = sun | rain | snow | hail
+
+fn weather() -> Alphabet<Weather> { Alphabet<Weather>.of([:sun, :rain, :snow]) }
+fn climate() -> Table<Weather> { Table.new(weather(), [90, 9, 1]) }
+
+fn days() -> List<Weather> {
+  List.filled_by(1000, day => if day % 10 == 0 { Weather.rain } else { Weather.sun })
+}
+
+fn numbers(size: Size) -> Alphabet<Int> { Alphabet.of(plain.numbers(size)) }
+
+test "a loaded table has the saved frequencies, and codes to the same bytes" {
+  expect climate().save() == ['T', 3, 0xb4, 0x01, 18, 2]
+  loaded = Table.load(climate().save(), weather())
+  expect loaded.frequencies == [90, 9, 1]
+  expect ans.encode_static(days(), loaded) == ans.encode_static(days(), climate())
+  expect ans.encode_static(days(), loaded).size == 70
+}
+
+test "a saved table is refused with an alphabet of another size, or if it's cut" {
+  bytes = climate().save()
+  expect Table.load(bytes, Alphabet.of(copy Weather.all)) fails :wrong_alphabet_size(3)
+  expect Table.load(bytes, numbers(each(0, 2))) fails :wrong_alphabet_size(3)
+  for size in 0..bytes.size { expect Table.load(bytes[..size], weather()) fails :truncated }
+}
+
+test "a table with a long tail is small" {
+  model = Table.new(numbers(256), List.filled_by(256, i => 4096 / (i + 1)))
+  expect model.save().size <= 300
+  expect Table.load(model.save(), numbers(256)).frequencies == model.frequencies
+}
+
+test "one symbol can have all of the total" {
+  model = Table.new(numbers(3), [0, 1 << 24, 0])
+  expect Table.load(model.save(), numbers(3)).frequencies == [0, 1 << 24, 0]
+}
+
+type Length = Int where 1 <= it <= 140
+type Runs = List<(u32, Length)> where it.size <= 8
+
+fn counts_of(runs: Runs) -> List<Int> {
+  runs.flat_map(((count, length)) => List.filled(length, Int(count))) + [1]
+}
+
+test "any table saves as the format says, and loads just from those bytes" (
+  runs: Runs,
+  after: [u8],
+) {
+  counts = counts_of(runs)
+  alphabet = numbers(counts.size)
+  model = Table.new(alphabet, counts)
+  bytes = model.save()
+  expect bytes == plain.saved_table(model.frequencies)
+  expect bytes.size <= 24 + 9 * plain.run_count(model.frequencies)
+
+  file = bytes + after
+  (loaded, rest) = Table.load_first(file, alphabet)
+  expect loaded.frequencies == model.frequencies and rest == after
+  expect Table.load(file + [0], alphabet) fails :left_over
+  for size in 0..bytes.size {
+    expect Table.load_first(bytes[..size], alphabet) fails :truncated
+  }
+}
+
+fn varints(tag: u8, values: [Int]) -> List<u8> { [tag] + values.flat_map(plain.varint) }
+
+test "a table that couldn't have been saved is refused" {
+  expect Table.load(varints('T', [3, 3, 1]), weather()).frequencies == [1, 1, 1]
+
+  // An unknown kind, and no possible symbol.
+  expect Table.load(varints('X', [3, 3, 1]), weather()) fails LoadError.damaged
+  expect Table.load(varints('T', [3, 1, 1]), weather()) fails LoadError.damaged
+  expect Table.load(varints('T', [0]), numbers(0)) fails LoadError.damaged
+
+  // A total that's over the limit, and a number of over 64 bits.
+  expect Table.load(varints('T', [3, 2 << 24, 2, 0]), weather()) fails LoadError.damaged
+  expect Table.load(
+    varints('T', [3]) + List.filled(11, u8(0xff)),
+    weather(),
+  ) fails LoadError.damaged
+}
+
+test "a huge size, run or frequency is refused before anything is made of it" {
+  huge = each(1 << 26, 1 << 40, 1 << 56, Int.max_value())
+  expect Table.load(varints('T', [huge, 3, huge - 2]), weather()) fails LoadError(_)
+  expect Table.load(varints('T', [3, 3, each(2, huge)]), weather()) fails LoadError.damaged
+  expect Table.load(varints('T', [3, huge | 1, 1]), weather()) fails LoadError.damaged
+}
+
+test "any bytes give an error, or a table that could have been made" (body: [u8]) {
+  bytes = varints('T', [3]) + body
+  (loaded, _) = Table.load_first(bytes, weather()) catch _ { return }
+  expect Table.new(weather(), loaded.frequencies).frequencies == loaded.frequencies
+}
