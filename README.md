@@ -68,7 +68,7 @@ An Alphabet's symbols have to work as a Map's keys, while those of Choices only 
 With 256 symbols, bench/main.stet takes about 15 ns to encode one under a table and 10 ns to decode it, on one Xeon core. An adaptive model takes about 40 and 55 ns.
 
 ## Saving a model
-`model.save()` gives a Table as bytes, and `Table.load(bytes, alphabet)` makes it again. The bytes don't hold the symbols, so load with the same alphabet, in the same order. Only its size can be checked.
+`model.save()` gives a Table or an Adaptive as bytes, and `Table.load(bytes, alphabet)` or `Adaptive.load(bytes, alphabet)` makes it again. An adaptive model keeps its counts and its `learning`, and goes on from there. The bytes don't hold the symbols, so load with the same alphabet, in the same order. Only its size can be checked.
 
 - `load` refuses bytes that follow the model. `load_first` returns them beside it, so models and messages can follow one another with no lengths between them.
 - A model takes at most 24 bytes, plus 9 for each run of neighbouring symbols that share a frequency. A frequency under 64 takes one byte.
@@ -102,13 +102,16 @@ The block is the final x in 8 bytes, followed by the spilled words, the latest f
 
 ### A saved model
 Each number here is a varint.
-1. One byte gives the kind: `T` (0x54) for a table.
+1. One byte gives the kind: `T` (0x54) for a table, or `A` (0x41) for an adaptive model.
 2. The alphabet's size follows.
-3. Then come the frequencies, in the alphabet's order, until every symbol has one. A run of n neighbouring symbols with the frequency f is the number `2 * f` if n is 1, and otherwise `2 * f + 1` followed by `n - 2`.
+3. An adaptive model has its increment next, and then its limit.
+4. Then come the frequencies, in the alphabet's order, until every symbol has one. A run of n neighbouring symbols with the frequency f is the number `2 * f` if n is 1, and otherwise `2 * f + 1` followed by `n - 2`.
 
-A writer makes each run as long as it can, but a reader accepts shorter ones. It refuses a run that passes the alphabet's end, and a total that's 0 or over 2^24.
+A writer makes each run as long as it can, but a reader accepts shorter ones. It refuses a run that passes the alphabet's end, and a total that's 0 or over the limit, which for a table is 2^24. An increment has to be at least 1, and a limit from `2 * (alphabet's size + increment)` to 2^24.
 
-So the table 90, 9, 1 is `54 03 b4 01 12 02` in hex.
+So in hex, the table 90, 9, 1 is `54 03 b4 01 12 02`. An adaptive model with the counts 1, 1, 0, an increment of 4 and a limit of 16 is `41 03 04 10 03 00 00`.
+
+After an adaptive model codes a symbol, it adds the increment to that symbol's frequency. If the total is then over the limit, it halves every frequency, rounding up.
 
 ## What's proved, and what's tested
 These are proved for all three kinds of prediction, with Int as the type of symbol. None of them covers running out of memory. For a model of your own, the first four cover any `predict` and `update` that succeed on the whole message, with a state that's made of a list of numbers and a list of predictions.

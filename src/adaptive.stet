@@ -1,7 +1,9 @@
+import cursor
 import ./alphabet { Alphabet }
 import ./counts { ModelError, are_scaled, can_scale, scale }
 import ./odds { Odds, are_slots_for, is_possible, odds_at }
 import ./prediction { Prediction }
+import ./saved { LoadError }
 import ./slots { Slot, Slots, Total, is_fair_share, max_total, unit_at }
 import ./sum_tree { SumTree }
 
@@ -13,7 +15,7 @@ pub data Learning { increment: Total = 16, limit: Total = max_total }
 // A model that counts the symbols that it has seen.
 pub type Adaptive<S: Key + Copy + Owned> {
   pub readonly alphabet: Alphabet<S>,
-  learning: Learning,
+  pub readonly learning: Learning,
   tree: SumTree,
 }
   claim @tree.size == @alphabet.size() and 1 <= @tree.total() <= @learning.limit
@@ -105,6 +107,39 @@ fn halved(counts: [Int]) -> List<Int> {
   claim 2 * result.sum() <= counts.sum() + counts.size
 
   counts.map(count => count - count / 2)
+}
+
+// Returns bytes that hold the counts as they are now, how the model learns and the alphabet's size,
+// but not its symbols.
+pub fn Adaptive.save(self) -> List<u8> {
+  var bytes = List<u8>()
+  saved.put_header(edit bytes, :adaptive, @alphabet.size())
+  saved.put_total(edit bytes, @learning.increment)
+  saved.put_total(edit bytes, @learning.limit)
+  saved.put_frequencies(edit bytes, @frequencies())
+  bytes
+}
+
+// Undoes `save`, given the same alphabet.
+pub fn Adaptive.load(bytes: [u8], take alphabet: Alphabet<S>) -> Adaptive<S> fails LoadError {
+  (model, rest) = Adaptive.load_first(bytes, alphabet)
+  if not rest.is_empty() { fail :left_over }
+  model
+}
+
+// Loads the model at the front of `bytes`, and also returns the bytes that follow it.
+pub fn Adaptive.load_first(bytes: [u8], take alphabet: Alphabet<S>) -> (Adaptive<S>, [u8])
+    fails LoadError {
+  var input = cursor.new(bytes)
+  saved.read_header(edit input, :adaptive, alphabet.size())
+  increment = saved.read_total(edit input)
+  limit = saved.read_total(edit input)
+  counts = saved.read_frequencies(edit input, alphabet.size(), limit)
+  model = Adaptive.with_counts(alphabet, counts, Learning { increment, limit }) catch _ {
+    fail :damaged
+  }
+
+  (model, input.rest)
 }
 
 pub Adaptive<S> is Prediction {

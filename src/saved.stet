@@ -3,7 +3,7 @@
 
 import cursor { Cursor }
 import leb128
-import ./slots { max_total }
+import ./slots { Total, max_total }
 
 // Why bytes couldn't be loaded as a model.
 pub type LoadError = truncated | wrong_kind | wrong_alphabet_size(saved: Size) | damaged | left_over
@@ -40,6 +40,12 @@ pub fn read_header(edit input: Cursor, kind: Kind, alphabet_size: Size) fails Lo
   if saved != alphabet_size { fail :wrong_alphabet_size(saved) }
 }
 
+pub fn put_total(edit bytes: List<u8>, total: Total) { leb128.put(edit bytes, u64(total)) }
+
+pub fn read_total(edit input: Cursor) -> Total fails LoadError {
+  Total.of(read_number(edit input)) else fail :damaged
+}
+
 // Writes each run of equal frequencies. Most runs in a noisy table have one symbol, so the lowest
 // bit of the first number says whether a length follows.
 pub fn put_frequencies(edit bytes: List<u8>, frequencies: [Int]) {
@@ -60,7 +66,7 @@ fn run_length(frequencies: [Int]) -> Size {
 
 // No run is empty or passes the alphabet's end, so the bytes can't ask for more work than that.
 // A constructor would scale frequencies that are over `limit`, and so hide the damage.
-pub fn read_frequencies(edit input: Cursor, alphabet_size: Size, limit: Int) -> List<Int>
+pub fn read_frequencies(edit input: Cursor, alphabet_size: Size, limit: Total) -> List<Int>
     fails LoadError {
   var frequencies = List<Int>()
   while frequencies.size < alphabet_size {

@@ -78,6 +78,10 @@ pub fn saved_table(frequencies: [Int]) -> List<u8> {
   concat(["T", varint(frequencies.size), runs(frequencies)])
 }
 
+pub fn saved_adaptive(counts: [Int], increment: Int, limit: Int) -> List<u8> {
+  concat(["A", varint(counts.size), varint(increment), varint(limit), runs(counts)])
+}
+
 fn runs(frequencies: [Int]) -> List<u8> {
   var bytes = List<u8>()
   for run in frequencies.chunks_by(frequency => frequency) {

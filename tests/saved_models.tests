@@ -1,4 +1,4 @@
-import ans { Alphabet, LoadError, Table }
+import ans { Adaptive, Alphabet, Decoder, Learning, LoadError, Table }
 import ./plain
 
 type Weather = sun | rain | snow | hail
@@ -94,4 +94,109 @@ test "any bytes give an error, or a table that could have been made" (body: [u8]
   bytes = varints('T', [3]) + body
   (loaded, _) = Table.load_first(bytes, weather()) catch _ { return }
   expect Table.new(weather(), loaded.frequencies).frequencies == loaded.frequencies
+}
+
+fn trained() -> Adaptive<Int> {
+  var model = Adaptive.with_counts(numbers(3), [1, 1, 0], Learning { increment: 4, limit: 16 })
+  for _ in 0..3 { model.update(0) }
+  model
+}
+
+test "a loaded adaptive model goes on learning and halving" {
+  expect trained().save() == ['A', 3, 4, 16, 26, 2, 0]
+  var loaded = Adaptive.load(trained().save(), numbers(3))
+  expect loaded.frequencies() == [13, 1, 0]
+  loaded.update(1)
+  expect loaded.frequencies() == [7, 3, 0]
+  expect ans.encode_adaptive([2], loaded) fails ans.Impossible { position: 0 }
+}
+
+test "counts that have just reached the limit load as they are" {
+  model = Adaptive.with_counts(numbers(3), [15, 1, 0], Learning { increment: 5, limit: 16 })
+  expect Adaptive.load(model.save(), numbers(3)).frequencies() == [15, 1, 0]
+}
+
+test "each kind of model refuses the other's bytes" {
+  expect Adaptive.load(climate().save(), weather()) fails :wrong_kind
+  expect Table.load(trained().save(), numbers(3)) fails :wrong_kind
+}
+
+test "models and messages read back in turn, with no lengths between them" {
+  message = ans.encode_static(days(), climate())
+  file = climate().save() + trained().save() + message
+  (fixed, after_table) = Table.load_first(file, weather())
+  (learner, after_learner) = Adaptive.load_first(after_table, numbers(3))
+  expect fixed.frequencies == [90, 9, 1] and learner.frequencies() == [13, 1, 0]
+  expect ans.decode_static(after_learner, fixed) == days()
+
+  turned = message + trained().save()
+  var decoder = Decoder.new(turned)
+  for day in days() { expect decoder.next(fixed) == day }
+  expect Adaptive.load(decoder.rest(), numbers(3)).frequencies() == [13, 1, 0]
+}
+
+test "a new adaptive model is small, however large its alphabet" {
+  alphabet = numbers(65_536)
+  bytes = Adaptive.new(alphabet).save()
+  expect bytes.size <= 33
+  expect Adaptive.load(bytes, alphabet).frequencies() == List.filled(65_536, 1)
+}
+
+test "any adaptive model saves as the format says, and then codes as the original does" (
+  runs: Runs,
+  increment: u16,
+  room: u16,
+  seen: [Size],
+  picks: [Size],
+  after: [u8],
+) {
+  counts = counts_of(runs)
+  alphabet = numbers(counts.size)
+  step = 1 + Int(increment)
+  learning = Learning { increment: step, limit: 2 * (counts.size + step) + room }
+  var model = Adaptive.with_counts(alphabet, counts, learning)
+  for pick in seen { model.update(pick % counts.size) }
+  bytes = model.save()
+  expect bytes == plain.saved_adaptive(model.frequencies(), learning.increment, learning.limit)
+  expect bytes.size <= 24 + 9 * plain.run_count(model.frequencies())
+
+  file = bytes + after
+  (loaded, rest) = Adaptive.load_first(file, alphabet)
+  expect loaded.frequencies() == model.frequencies() and loaded.learning == learning
+  expect rest == after
+  possible = alphabet.symbols().filter(symbol => model.frequencies()[symbol] > 0)
+  symbols = picks.map(pick => possible[pick % possible.size])
+  expect ans.encode_adaptive(symbols, loaded) == ans.encode_adaptive(symbols, model)
+
+  expect Adaptive.load(file + [0], alphabet) fails :left_over
+  expect Adaptive.load(bytes, numbers(counts.size + 1)) fails :wrong_alphabet_size(_)
+  for size in 0..bytes.size {
+    expect Adaptive.load_first(bytes[..size], alphabet) fails :truncated
+  }
+}
+
+test "an adaptive model that couldn't have been saved is refused" {
+  (increment, limit, counts) = each<(Int, Int, List<Int>)>(
+    (0, 16, [13, 1, 0]),
+    (4, 0, [13, 1, 0]),
+    (4, (1 << 24) + 1, [13, 1, 0]),
+    (6, 17, [13, 1, 0]),  // The limit is too low for the increment.
+    (4, 16, [13, 4, 0]),  // The counts are over the limit.
+    (4, 16, [0, 0, 0]),
+  )
+
+  bytes = plain.saved_adaptive(counts, increment, limit)
+  expect Adaptive.load(bytes, numbers(3)) fails LoadError.damaged
+}
+
+test "a changed byte gives an error, or an adaptive model that could have been made" {
+  alphabet = numbers(3)
+  var bytes = trained().save()
+  at = each(0..bytes.size)
+  for byte in 0..256 {
+    bytes[at] = u8(byte)
+    loaded = Adaptive.load(bytes, alphabet) catch _ { continue }
+    remade = Adaptive.with_counts(alphabet, loaded.frequencies(), loaded.learning)
+    expect remade.frequencies() == loaded.frequencies()
+  }
 }
