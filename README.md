@@ -24,7 +24,7 @@ fn main() {
 }
 ```
 
-- Decode with the same starting model. The bytes say how many symbols there are, but don't hold the model.
+- Decode with the same starting model. The bytes say how many symbols there are, but don't hold the model. You can save that too, or use `pack`.
 - Pass `max_symbols` for bytes that you don't trust, since 8 bytes can hold 65,536 symbols.
 - Damage may fail with a `DecodeError`, or may give wrong symbols. That depends on the model: under 256 equal frequencies, nearly every flipped bit goes unnoticed. Add a checksum if you need to know.
 - Encoding a symbol that the model rules out fails with `Impossible`, which has its position.
@@ -75,6 +75,13 @@ With 256 symbols, bench/main.stet takes about 15 ns to encode one under a table 
 - A `LoadError` says if the bytes are `truncated`, hold the `wrong_kind` of model or have the `wrong_alphabet_size`. Other damage gives an error, or a different model that you could have made yourself.
 - Loading takes time and memory in proportion to your alphabet, whatever the bytes say.
 
+## Self-contained messages
+`ans.pack(symbols, alphabet)` needs no model, and `ans.unpack(bytes, alphabet, max_symbols)` gives the symbols back. The message carries a table that's fitted to its symbols. Where that doesn't pay, as with noise or a handful of symbols, it's coded under equal frequencies and carries none. Choosing takes one byte.
+
+- `unpack` always takes a limit, since the bytes choose their own model. It fails with a `DecodeError`, and refuses a cut message and bytes after the end.
+- `pack` fails with a `ModelError`. For a symbol outside the alphabet that's `not_in_alphabet`, which has its position.
+- Use the same alphabet for both. A message under equal frequencies doesn't even hold its size.
+
 ## Overhead
 A symbol's information is log2(T / f) bits, where f is its frequency and T is the total, as the model had them just then. If Choices lists a symbol twice, f is only its first frequency above zero, so merge repeats yourself. For n symbols, whatever the model and the symbols are:
 
@@ -112,6 +119,16 @@ A writer makes each run as long as it can, but a reader accepts shorter ones. It
 So in hex, the table 90, 9, 1 is `54 03 b4 01 12 02`. An adaptive model with the counts 1, 1, 0, an increment of 4 and a limit of 16 is `41 03 04 10 03 00 00`.
 
 After an adaptive model codes a symbol, it adds the increment to that symbol's frequency. If the total is then over the limit, it halves every frequency, rounding up.
+
+### A self-contained message
+Its first byte says what follows, and nothing may come after that.
+
+| Byte | What follows |
+|-|-|
+| `F` (0x46) | A saved table, and then a message under it |
+| `E` (0x45) | A message in which every symbol of the alphabet has the frequency 1 |
+
+A writer fits the table to the counts of its symbols, scaled as NOTES.md says. It takes the shorter form, or `E` in a tie. With over 2^24 symbols in the alphabet it has to take `F`, except that an empty list is always `45 00`.
 
 ## What's proved, and what's tested
 These are proved for all three kinds of prediction, with Int as the type of symbol. None of them covers running out of memory. For a model of your own, the first four cover any `predict` and `update` that succeed on the whole message, with a state that's made of a list of numbers and a list of predictions.

@@ -95,6 +95,16 @@ fn runs(frequencies: [Int]) -> List<u8> {
   bytes
 }
 
+// The two things that may follow a self-contained message's first byte.
+pub fn with_table(symbols: [Int], size: Size) -> List<u8> {
+  frequencies = scaled(numbers(size).map(symbol => symbols.count(each => each == symbol)), 1 << 24)
+  saved_table(frequencies) + encode(static_odds(symbols, frequencies))
+}
+
+pub fn without_table(symbols: [Int], size: Size) -> List<u8> {
+  encode(static_odds(symbols, List.filled(size, 1)))
+}
+
 pub fn run_count(frequencies: [Int]) -> Int {
   numbers(frequencies.size).count(i => i == 0 or frequencies[i] != frequencies[i - 1])
 }
