@@ -70,6 +70,21 @@ With 256 symbols, bench/main.stet takes about 15 ns to encode one under a table 
 ## Saving a model
 `model.save()` gives a Table or an Adaptive as bytes, and `Table.load(bytes, alphabet)` or `Adaptive.load(bytes, alphabet)` makes it again. An adaptive model keeps its counts and its `learning`, and goes on from there. The bytes don't hold the symbols, so load with the same alphabet, in the same order. Only its size can be checked.
 
+```stet
+import you/ans { Alphabet, Table }
+
+fn main() {
+  alphabet = Alphabet<Text>.of(["sun", "rain", "snow"])
+  days = List.filled_by(1000, day => Text(if day % 10 == 0 { "rain" } else { "sun" }))
+
+  climate = Table.new(alphabet, [90, 9, 1])
+  file = climate.save() + ans.encode_static(days, climate)
+  (loaded, rest) = Table.load_first(file, alphabet)
+  unpacked = ans.decode_static(rest, loaded, max_symbols: 1000)
+  Console.print("{file.size} {unpacked == days}")  // 76 true
+}
+```
+
 - `load` refuses bytes that follow the model. `load_first` returns them beside it, so models and messages can follow one another with no lengths between them.
 - A model takes at most 24 bytes, plus 9 for each run of neighbouring symbols that share a frequency. A frequency under 64 takes one byte.
 - A `LoadError` says if the bytes are `truncated`, hold the `wrong_kind` of model or have the `wrong_alphabet_size`. Other damage gives an error, or a different model that you could have made yourself.
@@ -78,9 +93,22 @@ With 256 symbols, bench/main.stet takes about 15 ns to encode one under a table 
 ## Self-contained messages
 `ans.pack(symbols, alphabet)` needs no model, and `ans.unpack(bytes, alphabet, max_symbols)` gives the symbols back. The message carries a table that's fitted to its symbols. Where that doesn't pay, as with noise or a handful of symbols, it's coded under equal frequencies and carries none. Choosing takes one byte.
 
+```stet
+import you/ans { Alphabet }
+
+fn main() {
+  alphabet = Alphabet.of(List.filled_by(65_536, i => u16(i)))
+  tile = List.filled_by(4096, i => u16(32_768 + Int(u16(i).count_ones())))
+  packed = ans.pack(tile, alphabet)
+  unpacked = ans.unpack(packed, alphabet, max_symbols: 4096)
+  Console.print("{packed.size} {unpacked == tile}")  // 1497 true
+}
+```
+
 - `unpack` always takes a limit, since the bytes choose their own model. It fails with a `DecodeError`, and refuses a cut message and bytes after the end.
 - `pack` fails with a `ModelError`. For a symbol outside the alphabet that's `not_in_alphabet`, which has its position.
 - Use the same alphabet for both. A message under equal frequencies doesn't even hold its size.
+- `pack` makes two tables and codes the message twice, and `unpack` makes one. For a short message that's most of the time, at about 6 ms a table in the example above.
 
 ## Overhead
 A symbol's information is log2(T / f) bits, where f is its frequency and T is the total, as the model had them just then. If Choices lists a symbol twice, f is only its first frequency above zero, so merge repeats yourself. For n symbols, whatever the model and the symbols are:

@@ -13,17 +13,18 @@ fn pack_picture() {
   alphabet = Alphabet.of(List.filled_by(256, i => i8.wrap(i)))
   Console.print("A picture of {residuals.size} pixels")
 
-  // A real format would store fitted.frequencies too.
+  // The decoder doesn't have this table, so it's saved in front of the message.
   fitted = Table.new(alphabet, alphabet.count(residuals))
-  var bytes = ans.encode_static(residuals, fitted)
+  file = fitted.save() + ans.encode_static(residuals, fitted)
+  (loaded, message) = Table.load_first(file, alphabet)
   report(
-    "a static table",
-    bytes,
-    ans.decode_static(bytes, fitted, max_symbols: residuals.size) == residuals,
+    "a fitted table, counting the table",
+    file,
+    ans.decode_static(message, loaded, max_symbols: residuals.size) == residuals,
   )
 
   learner = Adaptive.new(alphabet)
-  bytes = ans.encode_adaptive(residuals, learner)
+  var bytes = ans.encode_adaptive(residuals, learner)
   report(
     "an adaptive model",
     bytes,

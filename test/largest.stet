@@ -1,4 +1,4 @@
-// Codes under the largest alphabets that the package allows.
+// Codes under the largest alphabets that the package allows, and saves their models.
 
 import ans { Adaptive, Alphabet, Table }
 
@@ -18,18 +18,47 @@ fn check_table() {
 
   // Every frequency was scaled to 1, so a symbol has 24 bits of information.
   if 8 * bytes.size > 88 + symbols.size * 24_007 / 1000 { panic("the overhead is too large") }
+
+  saved = model.save()
+  if saved.size > 24 + 9 { panic("one run took too many bytes") }
+  if Table.load(saved, model.alphabet).frequencies != model.frequencies {
+    panic("the table didn't load")
+  }
 }
 
 fn check_adaptive() {
   counts = List.filled(max_adaptive_size, 2)  // These are halved after a few symbols.
   model = Adaptive.with_counts(numbers(max_adaptive_size), counts)
   symbols = scattered(max_adaptive_size)
-  if ans.decode_adaptive(ans.encode_adaptive(symbols, model), model) != symbols {
+  loaded = Adaptive.load(model.save(), model.alphabet)
+  if ans.decode_adaptive(ans.encode_adaptive(symbols, model), loaded) != symbols {
     panic("the adaptive model's symbols didn't read back")
   }
+}
+
+fn packed_size(symbols: [Int], alphabet: Alphabet<Int>) -> Size {
+  bytes = ans.pack(symbols, alphabet)
+  if ans.unpack(bytes, alphabet, symbols.size) != symbols { panic("a message didn't unpack") }
+  bytes.size
+}
+
+// The counts add up to more than a table's total can.
+fn check_scaled_message() {
+  if packed_size(List.filled(1 << 24, 0) + [1], numbers(2)) > 2100 { panic("it carried no table") }
+}
+
+// This alphabet is too large for equal frequencies, or for a message that uses all of it.
+fn check_message_beyond_equal() {
+  alphabet = numbers(max_table_size + 1)
+  if packed_size([], alphabet) > 2 { panic("an empty message is too long") }
+  _ = packed_size(scattered(max_table_size + 1), alphabet)
+  _ = ans.pack(alphabet.symbols(), alphabet) catch :too_many_symbols(_) { return }
+  panic("too many different symbols were packed")
 }
 
 fn main() {
   check_table()
   check_adaptive()
+  check_scaled_message()
+  check_message_beyond_equal()
 }
