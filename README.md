@@ -166,6 +166,7 @@ These are proved for all three kinds of prediction, with Int as the type of symb
 - **Refusals.** A message is refused just if its model calls one of its symbols impossible, and a refusal leaves an Encoder as it was. A new model refuses just the symbols that weren't given a count above zero. However much an adaptive model has learned and halved, it refuses just those of them that it hasn't been shown since. Making an alphabet or a model fails only on a repeated symbol, on counts that can't be scaled or don't match the symbols, or on a limit that's too low.
 - **No panics.** Making an alphabet or a model, `Adaptive.update`, `Encoder.put`, `Encoder.finish`, `Decoder.new`, `Decoder.next` and the static and adaptive `encode` and `decode` functions never panic and always end, whatever the counts, symbols or bytes. The other four are proved the same way for two sample models: one goes through any predictions that it keeps, and one builds Choices from any lists. Your own `predict` and `update` are up to you.
 - **Damaged bytes** give no more than `max_symbols` symbols, and `Decoder.next` gives only one that its prediction calls possible.
+- **Saved models.** `save` writes what the format says, within the size above. `load_first` gives back the same frequencies and learning, and the bytes that follow, which `load` refuses. `encode_static` and `encode_adaptive` then give the same bytes under the loaded model as under the original, and refuse the same messages (proofs/saved_models.stet). Saving and loading never panic and always end, and whatever the bytes are, a model that loads is one that `Table.new` or `Adaptive.with_counts` can make.
 
 One limit is checked at run time: an Encoder panics if it's given more than 2^56 symbols, which would take decades.
 
@@ -173,6 +174,7 @@ These are only tested.
 - Other types of symbol, that a program which uses them can be released, a state that can't be copied, and reading back a message that mixes kinds of prediction.
 - What happens when your `predict` or `update` fails, and which error a refusal gives. Of an `Impossible`'s position, only `Encoder.put`'s is proved.
 - That a cut message or an extra byte is refused, under generated counts. Flipped bits are refused under one very skewed set of counts, in messages of one block and of three, but that doesn't hold of other models.
+- That loading refuses a cut model, the other kind and another size of alphabet, and says which, and that it refuses a huge size or run before making anything of it.
 - The default `Learning`, and that the compiled code gives the same bytes as a plain second coder and some fixed samples. The package uses only integers, but the tests have run on just one kind of machine.
 
 The proofs reach the eight `encode` and `decode` functions through stand-ins in proofs/plain.stet, which are proved to do the same. If you change one of those loops, change its stand-in to match.

@@ -1,9 +1,10 @@
 import cursor
+import leb128
 import ./alphabet { Alphabet }
 import ./counts { ModelError, are_scaled, can_scale, scale }
 import ./odds { Odds, are_slots_for, is_possible, odds_at }
 import ./prediction { Prediction }
-import ./saved { LoadError }
+import ./saved { LoadError, header_bytes, runs_bytes }
 import ./slots { Slot, Slots, Total, is_fair_share, max_total, unit_at }
 import ./sum_tree { SumTree }
 
@@ -112,6 +113,10 @@ fn halved(counts: [Int]) -> List<Int> {
 // Returns bytes that hold the counts as they are now, how the model learns and the alphabet's size,
 // but not its symbols.
 pub fn Adaptive.save(self) -> List<u8> {
+  claim result == adaptive_bytes(@frequencies(), @learning)
+  claim never panics
+  claim terminates
+
   var bytes = List<u8>()
   saved.put_header(edit bytes, :adaptive, @alphabet.size())
   saved.put_total(edit bytes, @learning.increment)
@@ -122,6 +127,9 @@ pub fn Adaptive.save(self) -> List<u8> {
 
 // Undoes `save`, given the same alphabet.
 pub fn Adaptive.load(bytes: [u8], take alphabet: Alphabet<S>) -> Adaptive<S> fails LoadError {
+  claim never panics
+  claim terminates
+
   (model, rest) = Adaptive.load_first(bytes, alphabet)
   if not rest.is_empty() { fail :left_over }
   model
@@ -130,6 +138,25 @@ pub fn Adaptive.load(bytes: [u8], take alphabet: Alphabet<S>) -> Adaptive<S> fai
 // Loads the model at the front of `bytes`, and also returns the bytes that follow it.
 pub fn Adaptive.load_first(bytes: [u8], take alphabet: Alphabet<S>) -> (Adaptive<S>, [u8])
     fails LoadError {
+  claim every sent: List<Int> {
+    every learning: Learning {
+      if sent.size == alphabet.size()
+          and learning.has_room_for(sent.size)
+          and learning.allows(sent)
+          and sent.sum() > 0
+          and bytes.starts_with(adaptive_bytes(sent, learning)) {
+        succeeds
+          and result.0.frequencies() == sent
+          and result.0.learning == learning
+          and bytes == adaptive_bytes(sent, learning) + result.1
+      }
+    }
+  }
+
+  claim if succeeds { identical(result.0.alphabet, alphabet) }
+  claim never panics
+  claim terminates
+
   var input = cursor.new(bytes)
   saved.read_header(edit input, :adaptive, alphabet.size())
   increment = saved.read_total(edit input)
@@ -189,6 +216,15 @@ spec fn Learning.has_room_for(self, size: Int) -> Bool { 2 * (size + @increment)
 
 spec fn Learning.allows(self, counts: [Int]) -> Bool {
   counts.all(count => count >= 0) and counts.sum() <= @limit
+}
+
+pub spec fn adaptive_bytes(counts: [Int], learning: Learning) -> [u8] {
+  require counts.all(count => count >= 0)
+
+  header_bytes(:adaptive, counts.size)
+    + leb128.encoding(learning.increment)
+    + leb128.encoding(learning.limit)
+    + runs_bytes(counts)
 }
 
 // The counts once the symbol at `index` has been seen.
@@ -259,4 +295,23 @@ proof fn counted_if_seen<S: Key + Copy + Owned>(start: Adaptive<S>, seen: [S], i
     == (start.frequencies()[index] > 0 or seen.has(start.alphabet.symbols()[index]))
 
   if not seen.is_empty() { counted_if_seen(start, seen[..seen.size - 1], index) }
+}
+
+// The alphabet, the counts and the learning are all that a model's predictions depend on.
+pub proof fn twins_learn_alike<S: Key + Copy + Owned>(
+  a: Adaptive<S>,
+  b: Adaptive<S>,
+  symbols: [S],
+) {
+  require identical(a.alphabet, b.alphabet), a.learning == b.learning
+  require a.frequencies() == b.frequencies()
+
+  claim a.counts_after(symbols) == b.counts_after(symbols)
+  claim adaptive_odds(a, symbols) == adaptive_odds(b, symbols)
+
+  prove every i in 0..symbols.size {
+    a.counts_after(symbols[..i]) == b.counts_after(symbols[..i])
+  } by {
+    twins_learn_alike(a, b, symbols[..i])
+  }
 }

@@ -3,7 +3,7 @@ import ./alphabet { Alphabet }
 import ./counts { ModelError, are_scaled, can_scale, scale }
 import ./odds { Odds, are_slots_for, odds_at }
 import ./prediction { Prediction }
-import ./saved { LoadError }
+import ./saved { LoadError, are_frequencies, header_bytes, runs_bytes }
 import ./slots {
   Slot, Slots, Total, boundary, boundary_before, is_fair_share, max_total, slot_bits, slot_count,
 }
@@ -59,6 +59,10 @@ pub fn Table.new(take alphabet: Alphabet<S>, counts: [Int]) -> Table<S> fails Mo
 
 // Returns bytes that hold the frequencies and the alphabet's size, but not its symbols.
 pub fn Table.save(self) -> List<u8> {
+  claim result == table_bytes(@frequencies)
+  claim never panics
+  claim terminates
+
   var bytes = List<u8>()
   saved.put_header(edit bytes, :fixed, @alphabet.size())
   saved.put_frequencies(edit bytes, @frequencies)
@@ -67,6 +71,9 @@ pub fn Table.save(self) -> List<u8> {
 
 // Undoes `save`, given the same alphabet.
 pub fn Table.load(bytes: [u8], take alphabet: Alphabet<S>) -> Table<S> fails LoadError {
+  claim never panics
+  claim terminates
+
   (model, rest) = Table.load_first(bytes, alphabet)
   if not rest.is_empty() { fail :left_over }
   model
@@ -75,11 +82,30 @@ pub fn Table.load(bytes: [u8], take alphabet: Alphabet<S>) -> Table<S> fails Loa
 // Loads the table at the front of `bytes`, and also returns the bytes that follow it.
 pub fn Table.load_first(bytes: [u8], take alphabet: Alphabet<S>) -> (Table<S>, [u8])
     fails LoadError {
+  claim every sent: List<Int> {
+    if sent.size == alphabet.size()
+        and are_frequencies(sent, 1 << 24)
+        and sent.sum() > 0
+        and bytes.starts_with(table_bytes(sent)) {
+      succeeds and result.0.frequencies == sent and bytes == table_bytes(sent) + result.1
+    }
+  }
+
+  claim if succeeds { identical(result.0.alphabet, alphabet) }
+  claim never panics
+  claim terminates
+
   var input = cursor.new(bytes)
   saved.read_header(edit input, :fixed, alphabet.size())
   frequencies = saved.read_frequencies(edit input, alphabet.size(), max_total)
   model = Table.new(alphabet, frequencies) catch _ { fail :damaged }
   (model, input.rest)
+}
+
+pub spec fn table_bytes(frequencies: [Int]) -> [u8] {
+  require frequencies.all(frequency => frequency >= 0)
+
+  header_bytes(:fixed, frequencies.size) + runs_bytes(frequencies)
 }
 
 // The odds of each symbol in a message.
