@@ -28,6 +28,7 @@ fn main() {
 - Pass `max_symbols` for bytes that you don't trust, since 8 bytes can hold 65,536 symbols.
 - Damage may fail with a `DecodeError`, or may give wrong symbols. That depends on the model: under 256 equal frequencies, nearly every flipped bit goes unnoticed. Add a checksum if you need to know.
 - Encoding a symbol that the model rules out fails with `Impossible`, which has its position.
+- A program that says `must not panic` can't be released with this package, since that line doesn't use a package's claims. Say `must only panic explicitly` instead, and put `claim never panics` on your own functions that call the package.
 
 ## Models
 | Model | Made by | Coded by |
@@ -125,7 +126,7 @@ If no total is over 65,536, then 0.0011 can replace 0.007. Here is where the bit
 | Rounding the state | log2(1 + 2^-15), which is under 0.00005 bits a symbol |
 
 ## The format
-A message is its number of symbols, as a LEB128 varint, and then a block for each 65,536 of them, of which the last may be shorter. It holds no model and no checksum.
+A message is its number of symbols, as an unsigned LEB128 varint, and then a block for each 65,536 of them, of which the last may be shorter. It holds no model and no checksum.
 
 Say that a prediction's frequencies add up to T, a symbol's is f, and those before it add up to c. The symbol has the slots from `start = c * 2^32 / T` up to `(c + f) * 2^32 / T`, and `size` is the number of them. All division rounds down.
 
@@ -135,8 +136,15 @@ A block is coded from its last symbol to its first, beginning with `x = 2^47`. F
 
 The block is the final x in 8 bytes, followed by the spilled words, the latest first. Both are big-endian.
 
+To decode a block, read x, which has to be from 2^47 up to but not including 2^63. For each symbol, from first to last:
+1. The symbol is the one that has the slot `x % 2^32`.
+2. Set x to `x / 2^32 * size + x % 2^32 - start`.
+3. While `x < 2^47`, set x to `x * 2^16` plus the next word.
+
+The block is damaged unless x ends as 2^47.
+
 ### A saved model
-Each number here is a varint.
+Each number here is a varint too, which a reader accepts with padding, up to 10 bytes.
 1. One byte gives the kind: `T` (0x54) for a table, or `A` (0x41) for an adaptive model.
 2. The alphabet's size follows.
 3. An adaptive model has its increment next, and then its limit.
@@ -167,6 +175,7 @@ These are proved for all three kinds of prediction, with Int as the type of symb
 - **No panics.** Making an alphabet or a model, `Adaptive.update`, `Encoder.put`, `Encoder.finish`, `Decoder.new`, `Decoder.next` and the static and adaptive `encode` and `decode` functions never panic and always end, whatever the counts, symbols or bytes. The other four are proved the same way for two sample models: one goes through any predictions that it keeps, and one builds Choices from any lists. Your own `predict` and `update` are up to you.
 - **Damaged bytes** give no more than `max_symbols` symbols, and `Decoder.next` gives only one that its prediction calls possible.
 - **Saved models.** `save` writes what the format says, within the size above. `load_first` gives back the same frequencies and learning, and the bytes that follow, which `load` refuses. `encode_static` and `encode_adaptive` then give the same bytes under the loaded model as under the original, and refuse the same messages (proofs/saved_models.stet). Saving and loading never panic and always end, and whatever the bytes are, a model that loads is one that `Table.new` or `Adaptive.with_counts` can make.
+- **Self-contained messages.** `unpack` returns the symbols that `pack` was given, if `max_symbols` allows that many, and never more symbols than that, whatever the bytes. `pack` writes one byte and then the shorter of the two forms, with no table in a tie. It refuses just a message with a symbol outside the alphabet, or with over 2^24 different ones (proofs/self_contained.stet). Neither call panics, and both always end.
 
 One limit is checked at run time: an Encoder panics if it's given more than 2^56 symbols, which would take decades.
 
@@ -175,6 +184,7 @@ These are only tested.
 - What happens when your `predict` or `update` fails, and which error a refusal gives. Of an `Impossible`'s position, only `Encoder.put`'s is proved.
 - That a cut message or an extra byte is refused, under generated counts. Flipped bits are refused under one very skewed set of counts, in messages of one block and of three, but that doesn't hold of other models.
 - That loading refuses a cut model, the other kind and another size of alphabet, and says which, and that it refuses a huge size or run before making anything of it.
+- That `unpack` refuses a cut message or an extra byte, which error it gives, and the position in `pack`'s refusal.
 - The default `Learning`, and that the compiled code gives the same bytes as a plain second coder and some fixed samples. The package uses only integers, but the tests have run on just one kind of machine.
 
 The proofs reach the eight `encode` and `decode` functions through stand-ins in proofs/plain.stet, which are proved to do the same. If you change one of those loops, change its stand-in to match.

@@ -172,6 +172,9 @@ const fitted_tag: u8 = 'F'
 // that's fitted to its symbols, unless equal frequencies would be as short or shorter.
 pub fn pack<S: Key + Copy + Owned>(symbols: [S], alphabet: Alphabet<S>) -> List<u8>
     fails ModelError {
+  claim never panics
+  claim terminates
+
   // No table can be fitted to no symbols, and their bytes are the same under any model.
   if symbols.is_empty() { return [equal_tag] + Encoder.new().finish() }
 
@@ -192,6 +195,10 @@ pub fn unpack<S: Key + Copy + Owned>(
   alphabet: Alphabet<S>,
   max_symbols: Size,
 ) -> List<S> fails DecodeError {
+  claim if succeeds { result.size <= max_symbols }
+  claim never panics
+  claim terminates
+
   tag = bytes.first() else fail :truncated
   body = bytes[1..]
   if tag == fitted_tag {
@@ -220,6 +227,9 @@ fn equal_table<S: Key + Copy + Owned>(alphabet: Alphabet<S>) -> Table<S>? {
   Table.new(alphabet, List.filled(alphabet.size(), 1)) catch _ { return none }
 }
 
-fn encode_counted<S: Key + Copy + Owned>(symbols: [S], model: Table<S>) -> List<u8> {
-  encode_static(symbols, model) catch _ { panic("every symbol was given a count") }
+// Both of pack's tables give a chance to each symbol that it counted, so this never fails there, as
+// proofs/self_contained.stet shows. A `panic` would keep callers from claiming that they never do.
+fn encode_counted<S: Key + Copy + Owned>(symbols: [S], model: Table<S>) -> List<u8>
+    fails ModelError {
+  encode_static(symbols, model) catch e { fail :not_in_alphabet(e.position) }
 }

@@ -86,6 +86,7 @@ pub fn put_frequencies(edit bytes: List<u8>, frequencies: [Int]) {
 fn run_length(frequencies: [Int]) -> Size {
   require not frequencies.is_empty()
 
+  claim 1 <= result <= frequencies.size
   claim result == first_run(frequencies)
 
   frequencies.find_where(frequency => frequency != frequencies[0]) else frequencies.size

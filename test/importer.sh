@@ -23,10 +23,21 @@ fn chosen<S: Equal + Copy + Owned>(symbols: List<S>) -> List<S> {
 }
 
 fn keyed<S: Key + Copy + Owned>(symbols: List<S>) -> List<S> {
-  fixed = Table.new(Alphabet.of(symbols), [1, 2])
-  learner = Adaptive.new(Alphabet.of(symbols))
-  unpacked = ans.decode_static(ans.encode_static(symbols, fixed), fixed, 2)
+  alphabet = Alphabet.of(symbols)
+  fixed = Table.load(Table.new(alphabet, [1, 2]).save(), alphabet)
+  learner = Adaptive.load(Adaptive.new(alphabet).save(), alphabet)
+  sent = ans.unpack(ans.pack(symbols, alphabet), alphabet, 2)
+  unpacked = ans.decode_static(ans.encode_static(sent, fixed), fixed, 2)
   chosen(ans.decode_adaptive(ans.encode_adaptive(unpacked, learner), learner, 2))
+}
+
+// This is what README.md suggests in place of `must not panic`.
+fn read_untrusted(bytes: [u8], alphabet: Alphabet<Text>) {
+  claim never panics
+
+  _ = ans.pack(ans.unpack(bytes, alphabet, 100), alphabet) catch _ {}
+  _ = ans.decode_static(bytes, Table.load(bytes, alphabet), 100) catch _ {}
+  _ = ans.decode_adaptive(bytes, Adaptive.load(bytes, alphabet), 100) catch _ {}
 }
 
 type Tree = leaf | branch(List<Tree>)
@@ -60,6 +71,7 @@ fn main() {
     and chosen(ratios) == ratios
     and chosen(unruly) == unruly
   if not is_right { panic("the symbols didn't read back") }
+  read_untrusted("F".bytes, Alphabet.of(words))
 }
 END
 
