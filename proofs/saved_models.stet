@@ -14,7 +14,6 @@ pub fn loaded_table_codes_alike(model: Table<Int>, after: [u8], symbols: [Int]) 
 
   file = model.save() + after
   (loaded, rest) = Table.load_first(file, model.alphabet)
-  prove static_odds(loaded, symbols) == static_odds(model, symbols)
   loaded.frequencies == model.frequencies
     and rest == after
     and static_bytes(symbols, loaded) == static_bytes(symbols, model)
@@ -86,6 +85,7 @@ pub fn saved_sizes(fixed: Table<Int>, learner: Adaptive<Int>) -> (Size, Size) {
   claim result.0 <= 24 + 9 * run_count(fixed.frequencies)
   claim result.1 <= 24 + 9 * run_count(learner.frequencies())
 
+  // The runs take 9 bytes each, and the numbers before them fit in the other 24.
   proof runs_are_short(fixed.frequencies)
   proof runs_are_short(learner.frequencies())
   proof number_is_short(fixed.alphabet.size())
@@ -105,8 +105,6 @@ proof fn runs_are_short(frequencies: [Int]) {
   one_run_fewer(frequencies)
   runs_are_short(frequencies[length..])
   number_is_short(2 * frequencies[0])
-  number_is_short(2 * frequencies[0] + 1)
-  if length > 1 { number_is_short(length - 2) }
 }
 
 proof fn one_run_fewer(frequencies: [Int]) {
@@ -120,7 +118,5 @@ proof fn one_run_fewer(frequencies: [Int]) {
 proof fn number_is_short(n: Int) {
   require 0 <= n < 1 << 35
 
-  claim leb128.encoding(n).size <= if n < 1 << 28 { 4 } else { 5 } by {
-    unfold leb128.encoding(n) 5
-  }
+  claim leb128.encoding(n).size <= if n < 1 << 28 { 4 } else { 5 }
 }

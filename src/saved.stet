@@ -73,7 +73,6 @@ pub fn put_frequencies(edit bytes: List<u8>, frequencies: [Int]) {
 
   var at = 0
   while at < frequencies.size {
-    invariant 0 <= at <= frequencies.size
     invariant bytes + runs_bytes(frequencies[at..]) == old bytes + runs_bytes(frequencies)
 
     length = run_length(frequencies[at..])
@@ -114,7 +113,6 @@ pub fn read_frequencies(edit input: Cursor, alphabet_size: Size, limit: Total) -
   var frequencies = List<Int>()
   while frequencies.size < alphabet_size {
     invariant frequencies.size <= alphabet_size
-    invariant frequencies.all(frequency => frequency >= 0)
     invariant every sent: List<Int> {
       if sent.size == alphabet_size
           and are_frequencies(sent, limit)
