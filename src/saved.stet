@@ -173,7 +173,7 @@ pub spec fn are_frequencies(frequencies: [Int], limit: Int) -> Bool {
 pub spec fn header_bytes(kind: Kind, alphabet_size: Int) -> [u8] {
   require alphabet_size >= 0
 
-  [kind.tag] + leb128.encoding(alphabet_size)
+  [u8(if kind == :fixed { 0x54 } else { 0x41 })] + leb128.encoding(alphabet_size)
 }
 
 pub spec fn runs_bytes(frequencies: [Int]) -> [u8] {
