@@ -86,8 +86,8 @@ fn main() {
 }
 ```
 
-- `load` refuses bytes that follow the model. `load_first` returns them beside it, so models and messages can follow one another with no lengths between them.
-- A model takes at most 24 bytes, plus 9 for each run of neighbouring symbols that share a frequency. A frequency under 64 takes one byte.
+- `load` refuses bytes that follow the model. `load_first` returns them beside it, so models and messages can follow one another with no lengths between them. To get past a message, read it with a Decoder and take its `rest()`.
+- A model takes at most 24 bytes, plus 9 for each run of neighbouring symbols that share a frequency. A lone frequency under 64 takes one byte.
 - A `LoadError` says if the bytes are `truncated`, hold the `wrong_kind` of model or have the `wrong_alphabet_size`. Other damage gives an error, or a different model that you could have made yourself.
 - Loading takes time and memory in proportion to your alphabet, whatever the bytes say.
 
