@@ -1,7 +1,7 @@
 # Notes
 
 ## Open questions about the spec
-None.
+- Should a coarser table ever drop a rare symbol? The ticket's rounding would take 90, 9, 1 with a top of 10 to 10, 1, 0, but SPEC.md and rule 4 say that scaling never makes a possible symbol impossible. So a frequency above 0 that would round to 0 becomes 1, which gives 10, 1, 1.
 
 ## Rules that must always hold
 1. I get back exactly what I encoded, if I decode with the same starting model.
@@ -12,9 +12,12 @@ None.
 6. No bytes, however damaged, crash loading or decoding.
 7. A model that I save and load codes every message to the same bytes as the original.
 8. A self-contained message gives back exactly my symbols. It's never more than one byte longer than the shorter of these, where each can be made: the saved fitted table followed by the message under it, or the message under equal frequencies.
+9. In a coarser table, a symbol that was at least as frequent as another still is.
+10. A coarser table never saves in more bytes than the original.
 
 ## Other rules
 - Counts that are over the limit scale to `1 + count * (limit - possible symbols) / total`, rounded down, and 0 stays 0. Stored messages depend on this.
+- If a table's largest frequency is over the top that I give, each frequency in the coarser table is `frequency * top / largest`, rounded to the nearest with a half going up, but never from above 0 to 0. Otherwise they stay as they are. A top under 1 is refused.
 - An adaptive model starts each count at 1, adds 16 for each symbol, and halves all counts, rounding up, once their total is over 2^24. Stored messages depend on these defaults too.
 - An adaptive model is refused if its limit is under twice the sum of its alphabet's size and its increment.
 - Calling an adaptive model's `update` on a symbol whose count is 0 makes that symbol possible. On one outside the alphabet, it fails.
