@@ -11,6 +11,7 @@ pub type ModelError =
   | repeated_symbol(index: Int)
   | not_in_alphabet(position: Int)
   | limit_too_low(needed: Int)
+  | top_too_low
 
 ModelError is Shown {
   fn text(self) -> Text {
@@ -22,6 +23,7 @@ ModelError is Shown {
       :repeated_symbol(index) => "the symbol at index {index} is already in the alphabet"
       :not_in_alphabet(position) => "the symbol at position {position} isn't in the alphabet"
       :limit_too_low(needed) => "this alphabet and increment need a limit of at least {needed}"
+      :top_too_low => "the top frequency has to be at least 1"
     }
   }
 }

@@ -57,6 +57,21 @@ pub fn Table.new(take alphabet: Alphabet<S>, counts: [Int]) -> Table<S> fails Mo
   Table { alphabet, frequencies, total, boundaries, buckets, bucket_shift }
 }
 
+// Returns a table whose frequencies are shrunk in proportion, so that none is over `top` and it
+// saves smaller. A possible symbol stays possible. It's a different model, so decode a message
+// under the table that encoded it.
+pub fn Table.coarsened(self, top: Int) -> Table<S> fails ModelError {
+  if top < 1 { fail :top_too_low }
+  largest = @frequencies.max() else panic("a table has a possible symbol")
+  if largest <= top { return self }
+  Table.new(@alphabet, @frequencies.map(frequency => shrink(frequency, top, largest)))
+}
+
+// Rounds `frequency * top / largest` to the nearest, with a half going up, but only 0 becomes 0.
+fn shrink(frequency: Int, top: Total, largest: Total) -> Int {
+  if frequency == 0 { 0 } else { max(1, (2 * frequency * top + largest) / (2 * largest)) }
+}
+
 // Returns bytes that hold the frequencies and the alphabet's size, but not its symbols.
 pub fn Table.save(self) -> List<u8> {
   claim result == table_bytes(@frequencies)

@@ -25,6 +25,16 @@ pub fn scaled(counts: [Int], limit: Int) -> List<Int> {
   })
 }
 
+pub fn coarsened(frequencies: [Int], top: Int) -> List<Int> {
+  if frequencies.all(frequency => frequency <= top) { return copy frequencies }
+  largest = frequencies.sorted()[frequencies.size - 1]
+  frequencies.map(frequency => {
+    (whole, left) = (frequency * top / largest, frequency * top % largest)
+    nearest = if 2 * left >= largest { whole + 1 } else { whole }
+    if nearest == 0 and frequency > 0 { 1 } else { nearest }
+  })
+}
+
 pub fn static_odds(symbols: [Int], frequencies: [Int]) -> List<Odds> {
   symbols.map(symbol => odds_of(symbol, frequencies))
 }
