@@ -91,6 +91,33 @@ fn main() {
 - A `LoadError` says if the bytes are `truncated`, hold the `wrong_kind` of model or have the `wrong_alphabet_size`. Other damage gives an error, or a different model that you could have made yourself.
 - Loading takes time and memory in proportion to your alphabet, whatever the bytes say.
 
+## Making a table coarser
+A table that's counted from a large sample saves more precision than coding needs. `table.coarsened(top)` gives a new one over the same alphabet, with no frequency over `top`. It's an ordinary Table, and the original is left as it was.
+
+```stet
+import you/ans { Alphabet, Table }
+
+fn main() {
+  alphabet = Alphabet.of(List.filled_by(256, i => i))
+  message = alphabet.symbols().flat_map(i => List.filled(1024 / (i + 8), i))
+
+  fine = Table.new(alphabet, List.filled_by(256, i => 4_000_000 / (i + 8)))
+  coarse = fine.coarsened(63)
+  Console.print("{fine.save().size} {coarse.save().size}")  // 771 56
+
+  packed = ans.encode_static(message, coarse)
+  unpacked = ans.decode_static(packed, Table.load(coarse.save(), alphabet), max_symbols: 4096)
+  Console.print("{ans.encode_static(message, fine).size} {packed.size}")  // 3204 3206
+  Console.print("{unpacked == message}")  // true
+}
+```
+
+- Decode a message under the same table that encoded it, coarse or not. So make the table coarser before you encode. Under the other one you may get an error, or wrong symbols.
+- Each frequency is multiplied by the top, divided by the largest, and rounded to the nearest whole number, with a half going up. But one that would round down to 0 becomes 1, so the same symbols stay possible: 90, 9, 1, 0 with a top of 10 becomes 10, 1, 1, 0.
+- If no frequency is over the top, they all stay as they are. A top under 1 fails with the `ModelError` `top_too_low`.
+- A symbol that was at least as frequent as another still is, and the table never saves in more bytes than the original.
+- Messages can get longer, and much longer if the top is low and many symbols are rare, since each of those keeps a frequency of 1. Compare the sizes on a sample.
+
 ## Self-contained messages
 `ans.pack(symbols, alphabet)` needs no model, and `ans.unpack(bytes, alphabet, max_symbols)` gives the symbols back. The message carries a table that's fitted to its symbols. Where that doesn't pay, as with noise or a handful of symbols, it's coded under equal frequencies and carries none. Choosing takes one byte.
 

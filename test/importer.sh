@@ -24,7 +24,7 @@ fn chosen<S: Equal + Copy + Owned>(symbols: List<S>) -> List<S> {
 
 fn keyed<S: Key + Copy + Owned>(symbols: List<S>) -> List<S> {
   alphabet = Alphabet.of(symbols)
-  fixed = Table.load(Table.new(alphabet, [1, 2]).save(), alphabet)
+  fixed = Table.load(Table.new(alphabet, [1, 20]).coarsened(2).save(), alphabet)
   learner = Adaptive.load(Adaptive.new(alphabet).save(), alphabet)
   sent = ans.unpack(ans.pack(symbols, alphabet), alphabet, 2)
   unpacked = ans.decode_static(ans.encode_static(sent, fixed), fixed, 2)
@@ -37,6 +37,7 @@ fn read_untrusted(bytes: [u8], alphabet: Alphabet<Text>) {
 
   _ = ans.pack(ans.unpack(bytes, alphabet, 100), alphabet) catch _ {}
   _ = ans.decode_static(bytes, Table.load(bytes, alphabet), 100) catch _ {}
+  _ = Table.load(bytes, alphabet).coarsened(bytes.size) catch _ {}
   _ = ans.decode_adaptive(bytes, Adaptive.load(bytes, alphabet), 100) catch _ {}
 }
 

@@ -26,6 +26,19 @@ fn check_table() {
   }
 }
 
+// Half of the total is on one symbol, and every other one of the rest is rare, so none share a run.
+fn check_coarser_table() {
+  var counts = List.filled_by(max_table_size, i => i % 2)
+  counts[0] = max_table_size / 2
+  model = Table.new(numbers(max_table_size), counts)
+  coarse = model.coarsened(63)
+  if coarse.frequencies[0] != 63 or coarse.frequencies[1..] != counts[1..] {
+    panic("the coarser table has the wrong frequencies")
+  }
+
+  if coarse.save().size > model.save().size { panic("the coarser table saved larger") }
+}
+
 fn check_adaptive() {
   counts = List.filled(max_adaptive_size, 2)  // These are halved after a few symbols.
   model = Adaptive.with_counts(numbers(max_adaptive_size), counts)
@@ -58,6 +71,7 @@ fn check_message_beyond_equal() {
 
 fn main() {
   check_table()
+  check_coarser_table()
   check_adaptive()
   check_scaled_message()
   check_message_beyond_equal()
