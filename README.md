@@ -202,6 +202,7 @@ These are proved for all three kinds of prediction, with Int as the type of symb
 - **No panics.** Making an alphabet or a model, `Adaptive.update`, `Encoder.put`, `Encoder.finish`, `Decoder.new`, `Decoder.next` and the static and adaptive `encode` and `decode` functions never panic and always end, whatever the counts, symbols or bytes. The other four are proved the same way for two sample models: one goes through any predictions that it keeps, and one builds Choices from any lists. Your own `predict` and `update` are up to you.
 - **Damaged bytes** give no more than `max_symbols` symbols, and `Decoder.next` gives only one that its prediction calls possible.
 - **Saved models.** `save` writes what the format says, within the size above. `load_first` gives back the same frequencies and learning, and the bytes that follow, which `load` refuses. `encode_static` and `encode_adaptive` then give the same bytes under the loaded model as under the original, and refuse the same messages (proofs/saved_models.stet). Saving and loading never panic and always end, and whatever the bytes are, a model that loads is one that `Table.new` or `Adaptive.with_counts` can make.
+- **Coarser tables.** `coarsened` refuses just a top under 1, as `top_too_low`, and otherwise gives a table over the same alphabet with the frequencies described above. The same symbols have a frequency above zero, one that was at least as frequent as another still is, and `save` gives no more bytes than for the original (proofs/coarser_tables.stet). It never panics and always ends.
 - **Self-contained messages.** `unpack` returns the symbols that `pack` was given, if `max_symbols` allows that many, and never more symbols than that, whatever the bytes. `pack` writes one byte and then the shorter of the two forms, with no table in a tie. It refuses just a message with a symbol outside the alphabet, or with over 2^24 different ones (proofs/self_contained.stet). Neither call panics, and both always end.
 
 One limit is checked at run time: an Encoder panics if it's given more than 2^56 symbols, which would take decades.

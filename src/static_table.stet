@@ -61,10 +61,22 @@ pub fn Table.new(take alphabet: Alphabet<S>, counts: [Int]) -> Table<S> fails Mo
 // saves smaller. A possible symbol stays possible. It's a different model, so decode a message
 // under the table that encoded it.
 pub fn Table.coarsened(self, top: Int) -> Table<S> fails ModelError {
+  claim if top < 1 { fails :top_too_low } else { succeeds }
+  claim if succeeds { identical(result.alphabet, @alphabet) }
+  claim if succeeds { are_coarsened(result.frequencies, @frequencies, top) }
+  claim never panics
+  claim terminates
+
   if top < 1 { fail :top_too_low }
   largest = @frequencies.max() else panic("a table has a possible symbol")
   if largest <= top { return self }
-  Table.new(@alphabet, @frequencies.map(frequency => shrink(frequency, top, largest)))
+  coarse = @frequencies.map(frequency => shrink(frequency, top, largest))
+
+  // No frequency grows, so `Table.new` doesn't scale them again.
+  prove every i, frequency in @frequencies { min(frequency, 1) <= coarse[i] <= frequency }
+  prove 1 <= coarse.sum() <= @total
+  prove can_scale(coarse, max_total)
+  Table.new(@alphabet, coarse)
 }
 
 // Rounds `frequency * top / largest` to the nearest, with a half going up, but only 0 becomes 0.
@@ -121,6 +133,19 @@ pub spec fn table_bytes(frequencies: [Int]) -> [u8] {
   require frequencies.all(frequency => frequency >= 0)
 
   header_bytes(:fixed, frequencies.size) + runs_bytes(frequencies)
+}
+
+// The rule in README.md.
+pub spec fn are_coarsened(coarse: [Int], fine: [Int], top: Int) -> Bool {
+  largest = fine.max() else return false
+  if largest <= top { return coarse == fine }
+  coarse.size == fine.size and every i, frequency in fine {
+    if 0 < 2 * frequency * top < largest {
+      coarse[i] == 1
+    } else {
+      (2 * coarse[i] - 1) * largest <= 2 * frequency * top < (2 * coarse[i] + 1) * largest
+    }
+  }
 }
 
 // The odds of each symbol in a message.
