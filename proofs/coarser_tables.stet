@@ -44,7 +44,6 @@ proof fn runs_shrink(coarse: [Int], fine: [Int]) {
   runs_shrink(coarse[length..], fine[length..])
   splitting_never_pays(coarse, length)
   smaller_is_no_longer(2 * coarse[0], 2 * fine[0])
-  smaller_is_no_longer(2 * coarse[0] + 1, 2 * fine[0] + 1)
 }
 
 proof fn splitting_never_pays(frequencies: [Int], length: Int) {
@@ -56,8 +55,6 @@ proof fn splitting_never_pays(frequencies: [Int], length: Int) {
 
   rest = first_run(frequencies) - length
   if rest == 0 { return }
-  prove first_run(frequencies[length..]) == rest
-  prove frequencies[length..][rest..] == frequencies[first_run(frequencies)..]
   joined_run_is_no_longer(frequencies[0], length, rest)
 }
 
