@@ -208,7 +208,7 @@ These are proved for all three kinds of prediction, with Int as the type of symb
 One limit is checked at run time: an Encoder panics if it's given more than 2^56 symbols, which would take decades.
 
 These are only tested.
-- Other types of symbol, that a program which uses them can be released, a state that can't be copied, and reading back a message that mixes kinds of prediction.
+- Other types of symbol, that a program which uses them can be released (slow/importer.sh, which the gate doesn't run), a state that can't be copied, and reading back a message that mixes kinds of prediction.
 - What happens when your `predict` or `update` fails, and which error a refusal gives. Of an `Impossible`'s position, only `Encoder.put`'s is proved.
 - That a cut message or an extra byte is refused, under generated counts. Flipped bits are refused under one very skewed set of counts, in messages of one block and of three, but that doesn't hold of other models.
 - That loading refuses a cut model, the other kind and another size of alphabet, and says which, and that it refuses a huge size or run before making anything of it.
