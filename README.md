@@ -194,21 +194,25 @@ Its first byte says what follows, and nothing may come after that.
 A writer fits the table to the counts of its symbols, scaled as NOTES.md says. It takes the shorter form, or `E` in a tie. With over 2^24 symbols in the alphabet it has to take `F`, except that an empty list is always `45 00`.
 
 ## What's proved, and what's tested
-These are proved for all three kinds of prediction, with Int as the type of symbol. None of them covers running out of memory. For a model of your own, the first four cover any `predict` and `update` that succeed on the whole message, with a state that's made of a list of numbers and a list of predictions.
+These are proved for all three kinds of prediction (Table, Adaptive and Choices), with Int as the type of symbol. None of them covers running out of memory.
 - **The round trip.** Each of the four `decode` functions returns the symbols that its `encode` was given, from the same starting model, if `max_symbols` allows that many (proofs/round_trip.stet). A Decoder does the same for an Encoder, if it gets the same prediction for each symbol, all of one kind (proved.stet). For `decode` and `decode_choices` it's also proved with F64 symbols, which come back `==`, even if the model can tell 0.0 from -0.0.
 - **The bytes.** The `encode` functions and an Encoder write exactly what the format above says, for the model's frequencies. Counts are scaled by the formula in NOTES.md, and an adaptive model learns as `Learning` says.
 - **The overhead.** Their output is within the formula above, with both of its figures (proofs/output_size.stet). The two kinds of rounding cost no more than its table says.
-- **Refusals.** A message is refused just if its model calls one of its symbols impossible, and a refusal leaves an Encoder as it was. A new model refuses just the symbols that weren't given a count above zero. However much an adaptive model has learned and halved, it refuses just those of them that it hasn't been shown since. Making an alphabet or a model fails only on a repeated symbol, on counts that can't be scaled or don't match the symbols, or on a limit that's too low.
-- **No panics.** Making an alphabet or a model, `Adaptive.update`, `Encoder.put`, `Encoder.finish`, `Decoder.new`, `Decoder.next` and the static and adaptive `encode` and `decode` functions never panic and always end, whatever the counts, symbols or bytes. The other four are proved the same way for two sample models: one goes through any predictions that it keeps, and one builds Choices from any lists. Your own `predict` and `update` are up to you.
-- **Damaged bytes** give no more than `max_symbols` symbols, and `Decoder.next` gives only one that its prediction calls possible.
+- **Refusals.** A message is refused just if its model calls one of its symbols impossible, and a refusal leaves an Encoder as it was. A new model refuses just the symbols that weren't given a count above zero. An adaptive model never loses a symbol, however often it halves its counts, and gains one just when you `update` it with that symbol. Making an alphabet or a model fails only on a repeated symbol, on counts that can't be scaled or don't match the symbols, or on a limit that's too low.
+- **No panics.** Making an alphabet or a model, `Adaptive.update`, `Encoder.put`, `Encoder.finish`, `Decoder.new`, `Decoder.next` and the static and adaptive `encode` and `decode` functions never panic and always end, whatever the counts, symbols or bytes. For `encode`, `decode`, `encode_choices` and `decode_choices`, that's proved of just two sample models: one goes through any predictions that it keeps, and one builds Choices from any lists. Your own `predict` and `update` are up to you.
+- **Damaged bytes.** The `decode` functions give no more than `max_symbols` symbols, and a new Decoder's `remaining` is no more than that. `Decoder.next` gives only a symbol that its prediction calls possible.
 - **Saved models.** `save` writes what the format says, within the size above. `load_first` gives back the same frequencies and learning, and the bytes that follow, which `load` refuses. `encode_static` and `encode_adaptive` then give the same bytes under the loaded model as under the original, and refuse the same messages (proofs/saved_models.stet). Saving and loading never panic and always end, and whatever the bytes are, a model that loads is one that `Table.new` or `Adaptive.with_counts` can make.
 - **Coarser tables.** `coarsened` refuses just a top under 1, as `top_too_low`, and otherwise gives a table over the same alphabet with the frequencies described above. The same symbols have a frequency above zero, one that was at least as frequent as another still is, and `save` gives no more bytes than for the original (proofs/coarser_tables.stet). It never panics and always ends.
 - **Self-contained messages.** `unpack` returns the symbols that `pack` was given, if `max_symbols` allows that many, and never more symbols than that, whatever the bytes. `pack` writes one byte and then the shorter of the two forms, with no table in a tie. It refuses just a message with a symbol outside the alphabet, or with over 2^24 different ones (proofs/self_contained.stet). Neither call panics, and both always end.
 
+For a model of your own, the round trip, the bytes, the overhead and the refusals are proved of calls that end without a panic, for any `predict` and `update` that succeed on the whole message. In those proofs, the state is a list of numbers, along with any predictions that the model keeps.
+
 One limit is checked at run time: an Encoder panics if it's given more than 2^56 symbols, which would take decades.
 
 These are only tested.
-- Other types of symbol, that a program which uses them can be released (slow/importer.sh, which the gate doesn't run), a state that can't be copied, and reading back a message that mixes kinds of prediction.
+- Other types of symbol. slow/importer.sh checks that a program which uses them can be released, but the gate doesn't run it.
+- Other types of state, including one that can't be copied.
+- That a Decoder refuses to read past the message's last symbol, and that it reads back a message which mixes kinds of prediction.
 - What happens when your `predict` or `update` fails, and which error a refusal gives. Of an `Impossible`'s position, only `Encoder.put`'s is proved.
 - That a cut message or an extra byte is refused, under generated counts. Flipped bits are refused under one very skewed set of counts, in messages of one block and of three, but that doesn't hold of other models.
 - That loading refuses a cut model, the other kind and another size of alphabet, and says which, and that it refuses a huge size or run before making anything of it.
