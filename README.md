@@ -210,7 +210,7 @@ For a model of your own, the round trip, the bytes, the overhead and the refusal
 One limit is checked at run time: an Encoder panics if it's given more than 2^56 symbols, which would take decades.
 
 These are only tested.
-- Other types of symbol. slow/importer.sh checks that a program which uses them can be released, but the gate doesn't run it.
+- Other types of symbol. The importer scripts in test/ release programs that use them.
 - Other types of state, including one that can't be copied.
 - That a Decoder refuses to read past the message's last symbol, and that it reads back a message which mixes kinds of prediction.
 - What happens when your `predict` or `update` fails, and which error a refusal gives. Of an `Impossible`'s position, only `Encoder.put`'s is proved.
