@@ -1,0 +1,11 @@
+#!/bin/sh
+# Holds an optimized build to the limits on time and memory in bench/limits.stet.
+set -eu
+
+folder=$(mktemp -d)
+trap 'rm -rf "$folder"' EXIT
+
+stet build bench/limits.stet -o "$folder/limits"
+for job in tiles contexts; do
+  timeout 120 "$folder/limits" "$job"
+done
