@@ -1,3 +1,4 @@
+import cost
 import cursor
 import ./alphabet { Alphabet }
 import ./counts { ModelError, are_scaled, can_scale, scale }
@@ -45,6 +46,11 @@ pub fn Table.new(take alphabet: Alphabet<S>, counts: [Int]) -> Table<S> fails Mo
   claim succeeds == (counts.size == alphabet.size() and can_scale(counts, 1 << 24))
   claim if succeeds { identical(result.alphabet, alphabet) }
   claim if succeeds { are_scaled(result.frequencies, counts, 1 << 24) }
+
+  // A program may make a table for each short message, or keep one for each of many contexts.
+  claim cost.steps() <= 24 * counts.size + 32
+  claim cost.memory() <= 128 * counts.size + 256
+
   claim never panics
   claim terminates
 
