@@ -9,8 +9,9 @@ import ./slots {
   Slot, Slots, Total, boundary, boundary_before, is_fair_share, max_total, slot_bits, slot_count,
 }
 
-// With about 16 buckets for each symbol, most buckets lie within one symbol and need no search.
-const bucket_bits_per_symbol = 4
+// With 4 to 8 buckets for each symbol, most slots belong to their bucket's first symbol and need no
+// search. More would barely speed up decoding, and a model may keep thousands of tables.
+const bucket_bits_per_symbol = 2
 const max_bucket_bits = 16
 
 // A static model, whose frequencies never change. They're in the alphabet's order, and passing them
@@ -21,8 +22,9 @@ pub type Table<S: Key + Copy + Owned> {
   pub readonly total: Total,
   // The symbol at index i has the slots from boundaries[i] up to boundaries[i + 1].
   boundaries: List<Int>,
-  // For each bucket of 2^bucket_shift slots, the first and last symbols that have any of them.
-  buckets: List<Bucket>,
+  // The slots are split into buckets of 2^bucket_shift. Those in bucket b belong to the symbols
+  // from the index buckets[b] to buckets[b + 1].
+  buckets: List<u32>,
   bucket_shift: Shift,
 }
   claim @frequencies.size == @alphabet.size() and @boundaries.size == @alphabet.size() + 1
@@ -34,11 +36,10 @@ pub type Table<S: Key + Copy + Owned> {
     (frequency > 0) == (@boundaries[index] < @boundaries[index + 1])
       and is_fair_share(@boundaries[index + 1] - @boundaries[index], frequency, @total)
   }
+  claim @buckets.size == (1 << (slot_bits - @bucket_shift)) + 1
   claim are_buckets_of(@buckets, @boundaries, @bucket_shift)
 
 type Shift = Int where slot_bits - max_bucket_bits <= it <= slot_bits
-
-data Bucket { first: u32, last: u32 }
 
 // Takes a count for each symbol, in the alphabet's order. A count of 0 makes its symbol impossible.
 // Counts that add up to more than 2^24 are scaled down, but never to 0.
@@ -58,7 +59,8 @@ pub fn Table.new(take alphabet: Alphabet<S>, counts: [Int]) -> Table<S> fails Mo
   frequencies = scale(counts, max_total)
   total: Total = frequencies.sum()
   boundaries = boundaries_of(frequencies, total)
-  bucket_shift = slot_bits - min(counts.size.bit_width() + bucket_bits_per_symbol, max_bucket_bits)
+  index_bits = (counts.size - 1).bit_width()
+  bucket_shift = slot_bits - min(index_bits + bucket_bits_per_symbol, max_bucket_bits)
   buckets = buckets_of(boundaries, bucket_shift)
   Table { alphabet, frequencies, total, boundaries, buckets, bucket_shift }
 }
@@ -192,8 +194,8 @@ pub Table<S> is Prediction {
     claim never panics
     claim terminates
 
-    bucket = @buckets[slot >> @bucket_shift]
-    index = index_at(@boundaries, slot, bucket.first, bucket.last)
+    bucket = slot >> @bucket_shift
+    index = index_at(@boundaries, slot, @buckets[bucket], @buckets[bucket + 1])
     (@alphabet.symbols()[index], Slots { start: @boundaries[index], end: @boundaries[index + 1] })
   }
 }
@@ -209,6 +211,7 @@ fn boundaries_of(frequencies: [Int], total: Total) -> List<Int> {
   }
 
   var boundaries: List<Int> = [0], units = 0
+  boundaries.reserve(frequencies.size)
   for index, frequency in frequencies {
     invariant units == frequencies[..index].sum() and boundaries.size == index + 1
     invariant boundaries[index] == units * slot_count / total
@@ -222,22 +225,36 @@ fn boundaries_of(frequencies: [Int], total: Total) -> List<Int> {
     }
 
     units += frequency
-    boundaries.push(boundary(units, total))
+    boundaries.push(if frequency == 0 { boundaries[index] } else { boundary(units, total) })
   }
 
   boundaries
 }
 
-fn buckets_of(boundaries: [Int], shift: Shift) -> List<Bucket> {
+fn buckets_of(boundaries: [Int], shift: Shift) -> List<u32> {
   proved require divide_the_slots(boundaries)
 
-  claim are_buckets_of(result, boundaries, shift)
+  claim result.size == (1 << (slot_bits - shift)) + 1 and are_buckets_of(result, boundaries, shift)
+  claim cost.steps() <= 2 * (boundaries.size + result.size)
+  claim cost.memory() <= 8 * result.size + 64
 
   last_index = boundaries.size - 2
-  List.filled_by(1 << (slot_bits - shift), bucket => Bucket {
-    first: u32(index_at(boundaries, bucket << shift, 0, last_index)),
-    last: u32(index_at(boundaries, ((bucket + 1) << shift) - 1, 0, last_index)),
-  })
+  var buckets = List.filled((1 << (slot_bits - shift)) + 1, u32(last_index)), done = 0
+  for index in 0..last_index {
+    invariant cost.steps() <= buckets.size + done + 2 * index + 2
+    invariant done == ((boundaries[index] - 1) >> shift) + 1
+    invariant are_buckets_of(buckets[..done], boundaries, shift)
+    invariant every bucket, first in buckets {
+      if bucket < done { first < index } else { first == last_index }
+    }
+
+    // The symbol is first in each bucket that's left, up to the one that has its last slot.
+    end = ((boundaries[index + 1] - 1) >> shift) + 1
+    buckets[done..end].fill(u32(index))
+    done = end
+  }
+
+  buckets
 }
 
 // The index of the symbol that has a slot, given that it's from `first` to `last`.
@@ -251,6 +268,7 @@ fn index_at(boundaries: [Int], slot: Slot, first: Int, last: Int) -> Int {
 
   claim never panics
 
+  if slot < boundaries[first + 1] { return first }  // This is by far the commonest case.
   var low = first, high = last
   while low < high {
     middle = (low + high + 1) / 2
@@ -269,10 +287,8 @@ spec fn divide_the_slots(boundaries: [Int]) -> Bool {
     }
 }
 
-spec fn are_buckets_of(buckets: [Bucket], boundaries: [Int], shift: Shift) -> Bool {
-  buckets.size == 1 << (slot_bits - shift) and every index, bucket in buckets {
-    bucket.first <= bucket.last < boundaries.size - 1
-      and boundaries[bucket.first] <= index << shift
-      and (index + 1) << shift <= boundaries[bucket.last + 1]
+spec fn are_buckets_of(buckets: [u32], boundaries: [Int], shift: Shift) -> Bool {
+  buckets.is_sorted() and every bucket, index in buckets {
+    index < boundaries.size - 1 and boundaries[index] <= bucket << shift <= boundaries[index + 1]
   }
 }
