@@ -173,6 +173,19 @@ pub fn finished_size(encoder: Encoder) -> Size {
   encoder.finish().size
 }
 
+// An Encoder asks nothing of its caller, however many symbols it has been given.
+pub fn any_encoder_never_panics(edit encoder: Encoder, prediction: AnyPrediction, symbol: Int) {
+  claim never panics
+
+  match prediction {
+    :fixed(model) => encoder.put(model, symbol)
+    :learner(model) => encoder.put(model, symbol)
+    :choices(model) => encoder.put(model, symbol)
+  }
+
+  _ = encoder.finish()
+}
+
 // With a `predict` and an `update` that don't panic, nor does coding under a user's own model. This
 // one builds Choices from any lists at all, and the symbols so far pick which, so damaged bytes can
 // lead it to counts that are negative, huge or missing.
