@@ -14,6 +14,7 @@
 8. A self-contained message gives back exactly my symbols. It's never more than one byte longer than the shorter of these, where each can be made: the saved fitted table followed by the message under it, or the message under equal frequencies.
 9. In a coarser table, a symbol that was at least as frequent as another still is.
 10. A coarser table never saves in more bytes than the original.
+11. A program that follows README.md's advice on panics can be released, whichever of the package's calls it combines.
 
 ## Other rules
 - Counts that are over the limit scale to `1 + count * (limit - possible symbols) / total`, rounded down, and 0 stays 0. Stored messages depend on this.
@@ -24,6 +25,7 @@
 - An Alphabet refuses a repeated symbol. Choices accepts one, and codes it by its first count above zero.
 - Symbols are matched by `==`, which is all that "exactly" means. So in Choices, -0.0 decodes as the 0.0 that was listed, and NaN is impossible. A user's `update` is shown the listed symbol in both directions.
 - The `decode` functions refuse bytes that follow the message. A Decoder leaves them in `rest()`.
+- An Encoder has no limit on symbols. But a message of over 2^56, which would take decades to encode, is refused as damaged when it's decoded.
 - The `decode` functions have no limit on symbols unless I pass one. Decoding a self-contained message always takes one.
 - A user's model returns one of the package's predictions, and never its own cumulative frequencies.
 - Loading reports the first fault that it reads: the kind of model, then the alphabet's size, then the rest. It can't tell apart two alphabets of one size.

@@ -207,8 +207,6 @@ These are proved for all three kinds of prediction (Table, Adaptive and Choices)
 
 For a model of your own, the round trip, the bytes, the overhead and the refusals are proved of calls that end without a panic, for any `predict` and `update` that succeed on the whole message. In those proofs, the state is a list of numbers, along with any predictions that the model keeps.
 
-One limit is checked at run time: an Encoder panics if it's given more than 2^56 symbols, which would take decades.
-
 These are only tested.
 - Other types of symbol. The importer scripts in test/ release programs that use them.
 - Other types of state, including one that can't be copied.

@@ -8,9 +8,6 @@ import ./prediction { Prediction }
 import ./slots { Slots }
 import ./state { State, empty_state, latest_first, push }
 
-// The most that a Size can count. Putting that many symbols would take decades.
-const max_message_size = 1 << 56
-
 // The model gave no chance to the symbol at this position in the message, counting from 0.
 pub data Impossible { position: Int }
 
@@ -23,7 +20,9 @@ Impossible is Shown {
 // Encodes one symbol at a time, each under a prediction of its own, so a message can mix alphabets.
 // Decoding reverses the coder's steps, so symbols wait in `pending` and are then coded backward.
 pub type Encoder {
-  count: Size,
+  // Each block takes memory, so this can't overflow. A limit on it would be one that callers who
+  // claim `never panics` have to prove, and they can't read it.
+  count: Int,
   pending: List<Slots>,
   blocks: List<u8>,
   coded: ProofOnly<List<Slots>>,
@@ -42,8 +41,6 @@ pub fn Encoder.new() -> Encoder {
 
 // Adds a symbol to the message. If it's impossible, this fails and leaves the message as it was.
 pub fn Encoder.put<P: Prediction>(edit self, prediction: P, symbol: P.Symbol) fails Impossible {
-  require @count < max_message_size
-
   claim match prediction.slots_of(symbol) {
     some(added) => succeeds and @message() == (old self).message() + [added]
     none => fails and identical(self, old self)
