@@ -1,7 +1,7 @@
 // Jobs that have a limit on their time or memory. test/limits.sh runs each in a process of its own.
 // Time is the processor's, so that other work on the machine doesn't count.
 
-import ans { Alphabet, Table }
+import ans { Adaptive, Alphabet, Learning, Table }
 import unix { Process }
 
 data Usage { time: Duration, peak_bytes: Int }
@@ -52,10 +52,30 @@ fn check_contexts() {
   if usage().peak_bytes >= 1 << 30 { panic("the tables should take under 1 GiB") }
 }
 
+// Makes the round trip, each way within the limit, and returns the message's size.
+fn learned_size(job: Str, symbols: [Int], model: Adaptive<Int>, limit: Duration) -> Size {
+  bytes = timed("encoding {job}", limit, () => ans.encode_adaptive(symbols, model))
+  decoded = timed("decoding them", limit, () => ans.decode_adaptive(bytes, model))
+  if decoded != symbols { panic("{job} didn't read back") }
+  bytes.size
+}
+
+// Two million 20-bit ids, of which four are in use at a time.
+fn check_ids() {
+  alphabet = numbers(1 << 20)
+  ids = List.filled_by(2_000_000, i => i / 500 * 4 + i % 4)
+  for (increment, expected) in [(16, 3_432_443), (1024, 2_043_661), (65_536, 769_009)] {
+    model = Adaptive.new(alphabet, Learning { increment })
+    size = learned_size("ids with an increment of {increment}", ids, model, 10s)
+    if size != expected { panic("the ids took {size} bytes") }
+  }
+}
+
 fn main() {
   match Env.args() {
     ["tiles"] => check_tiles()
     ["contexts"] => check_contexts()
+    ["ids"] => check_ids()
     else => panic("name one job")
   }
 }
