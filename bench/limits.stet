@@ -71,11 +71,32 @@ fn check_ids() {
   }
 }
 
+// No learning that's accepted may make a symbol slow, however often it halves the counts. The
+// symbols seldom repeat, which leaves the most counts to halve, and the limit for each is the
+// same as for an id above.
+fn check_any_learning() {
+  for size in [1 << 12, 1 << 16, 1 << 20] {
+    alphabet = numbers(size)
+    symbols = List.filled_by(200_000, i => 2 * i * 7919 % size)
+    for (even, odd) in [(1, 1), (1, 0), (1000, 1000)] {
+      counts = List.filled_by(size, i => if i % 2 == 0 { even } else { odd })
+      for increment in [1, 256, 65_536, (1 << 23) - size] {
+        for limit in [2 * (size + increment), 1 << 24] {
+          model = Adaptive.with_counts(alphabet, counts, Learning { increment, limit })
+          job = "symbols under {size} counts of {even} and {odd}, with {model.learning}"
+          _ = learned_size(job, symbols, model, 1s)
+        }
+      }
+    }
+  }
+}
+
 fn main() {
   match Env.args() {
     ["tiles"] => check_tiles()
     ["contexts"] => check_contexts()
     ["ids"] => check_ids()
+    ["learning"] => check_any_learning()
     else => panic("name one job")
   }
 }
