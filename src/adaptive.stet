@@ -18,9 +18,12 @@ pub type Adaptive<S: Key + Copy + Owned> {
   pub readonly alphabet: Alphabet<S>,
   pub readonly learning: Learning,
   tree: SumTree,
+  // The indexes of the counts that are over 1, since halving changes no others.
+  over_one: List<Int>,
 }
   claim @tree.size == @alphabet.size() and 1 <= @tree.total() <= @learning.limit
   claim 2 * (@alphabet.size() + @learning.increment) <= @learning.limit
+  claim are_indexes_over_one(@over_one, @tree.counts())
 
 pub data UnknownSymbol {}
 
@@ -68,7 +71,22 @@ pub fn Adaptive.with_counts(
   // With less room than this, the model could learn little, and would keep halving every count.
   needed = 2 * (alphabet.size() + learning.increment)
   if learning.limit < needed { fail :limit_too_low(needed) }
-  Adaptive { alphabet, learning, tree: SumTree.of(scale(counts, learning.limit)) }
+  frequencies = scale(counts, learning.limit)
+  over_one = indexes_over_one(frequencies)
+  Adaptive { alphabet, learning, tree: SumTree.of(frequencies), over_one }
+}
+
+fn indexes_over_one(counts: [Int]) -> List<Int> {
+  claim are_indexes_over_one(result, counts)
+
+  var indexes = List<Int>()
+  for index, count in counts {
+    invariant are_indexes_over_one(indexes, counts[..index])
+
+    if count > 1 { indexes.push(index) }
+  }
+
+  indexes
 }
 
 // The counts as they are now, in the alphabet's order.
@@ -100,8 +118,36 @@ pub fn Adaptive.update(edit self, symbol: S) fails UnknownSymbol {
   claim never panics
 
   index = @alphabet.index_of(symbol) else fail UnknownSymbol {}
+  count = @tree.counts()[index]
+  if count <= 1 < count + @learning.increment { @over_one.push(index) }
   @tree.add(index, @learning.increment)
-  if @tree.total() > @learning.limit { @tree = SumTree.of(halved(@tree.counts())) }
+  if @tree.total() > @learning.limit { halve(edit @tree, edit @over_one) }
+}
+
+// A high increment brings this on every few symbols, so its time has to depend on how many counts
+// it changes, and not on the alphabet's size.
+fn halve(edit tree: SumTree, edit over_one: List<Int>) {
+  proved require are_indexes_over_one(over_one, tree.counts())
+
+  claim tree.counts() == halved((old tree).counts())
+  claim are_indexes_over_one(over_one, tree.counts())
+  claim never panics
+
+  // Changing a count takes a walk up the tree, so with this many it's quicker to make a new one.
+  if over_one.size > tree.size / 4 {
+    tree = SumTree.of(halved(tree.counts()))
+  } else {
+    for at, index in over_one {
+      invariant tree.size == old tree.size
+      invariant every each, count in (old tree).counts() {
+        tree.counts()[each] == if over_one[..at].has(each) { count - count / 2 } else { count }
+      }
+
+      tree.add(index, -(tree.counts()[index] / 2))
+    }
+  }
+
+  over_one.retain(index => tree.counts()[index] > 1)
 }
 
 fn halved(counts: [Int]) -> List<Int> {
@@ -211,6 +257,12 @@ pub Adaptive<S> is Prediction {
 }
 
 // The rest of this file is only for proofs.
+
+// Whether each count that's over 1 is listed just once, and no other is.
+spec fn are_indexes_over_one(indexes: [Int], counts: [Int]) -> Bool {
+  (every at, index in indexes { 0 <= index < counts.size and not indexes[..at].has(index) })
+    and every index, count in counts { indexes.has(index) == (count > 1) }
+}
 
 spec fn Learning.has_room_for(self, size: Int) -> Bool { 2 * (size + @increment) <= @limit }
 

@@ -35,7 +35,7 @@ pub fn SumTree.total(self) -> Int { @nodes[1] }
 pub fn SumTree.counts(self) -> [Int] { @nodes[@width..@width + @size] }
 
 pub fn SumTree.add(edit self, index: Int, amount: Int) {
-  proved require 0 <= index < @size and 0 <= amount <= Int.max_value() - @total()
+  proved require 0 <= index < @size and -@counts()[index] <= amount <= Int.max_value() - @total()
 
   claim @counts() == (old self).counts().with_item_at(index, (old self).counts()[index] + amount)
   claim @total() == (old self).total() + amount
@@ -52,6 +52,7 @@ pub fn SumTree.add(edit self, index: Int, amount: Int) {
     }
 
     invariant node < @width or node == @width + index
+    invariant @nodes.all(count => count >= 0) and (node == 0 or @nodes[node] + amount >= 0)
     invariant every leaf in @width..@nodes.size {
       @nodes[leaf]
         == (old @nodes)[leaf] + (if leaf == @width + index and node < leaf { amount } else { 0 })

@@ -1,4 +1,5 @@
 import ans { Adaptive, Alphabet, Learning }
+import ./plain
 
 type Base = a | c | g | t
 
@@ -17,6 +18,30 @@ test "counts grow up to the limit, and are then halved, rounding up" {
   model.update(:t)
   expect model.frequencies() == [1, 0, 5, 8]
   expect model.total() == 14
+}
+
+type Small = Int where 0 <= it < 64
+
+// Few counts are over 1 at first, and they're halved another way once many are.
+test "a larger alphabet learns as a plain list does" (raised: [(Small, Small)], seen: [Small]) {
+  var start = List.filled_by(64, i => i % 2)
+  for (index, count) in raised { start[index] += count }
+  increment = each(1, 2, 50, 5000)
+  limit = 2 * (64 + increment)
+  alphabet = Alphabet.of(plain.numbers(64))
+  var model = Adaptive.with_counts(alphabet, start, Learning { increment, limit })
+  var counts = plain.scaled(start, limit)
+  for step in 0..20 * seen.size {
+    symbol = seen[step % seen.size]
+    model.update(symbol)
+    counts[symbol] += increment
+    if counts.sum() > limit { counts = counts.map(count => count.ceil_div(2)) }
+    expect model.frequencies() == counts
+  }
+
+  possible = plain.numbers(64).filter(symbol => counts[symbol] > 0)
+  expect ans.encode_adaptive(possible, model)
+    == plain.encode(plain.adaptive_odds(possible, counts, increment, limit))
 }
 
 test "a symbol whose count is 0 is refused until it has been counted" {
