@@ -133,6 +133,13 @@ pub fn decode_mixed(edit decoder: Decoder, prediction: AnyPrediction) -> Int {
   }
 }
 
+// That holds of floats too, though a NaN can be listed with a count and still be impossible.
+pub fn decoded_float_is_accepted(edit decoder: Decoder, choices: Choices<F64>) -> Bool {
+  claim if succeeds { result }
+
+  accepts(choices, decoder.next(choices))
+}
+
 // An Encoder writes the format's bytes, within the overhead, however its predictions are mixed.
 pub fn encode_mixed(steps: [(AnyPrediction, Int)]) -> List<u8> {
   spec message = steps.map(step => odds_given(step.0, step.1))
