@@ -15,6 +15,7 @@
 9. In a coarser table, a symbol that was at least as frequent as another still is.
 10. A coarser table never saves in more bytes than the original.
 11. A program that follows README.md's advice on panics can be released, whichever of the package's calls it combines.
+12. Decoding never gives me a symbol that the same model would refuse to encode at that point, whatever the bytes are.
 
 ## Other rules
 - Counts that are over the limit scale to `1 + count * (limit - possible symbols) / total`, rounded down, and 0 stays 0. Stored messages depend on this.
@@ -24,6 +25,7 @@
 - Calling an adaptive model's `update` on a symbol whose count is 0 makes that symbol possible. On one outside the alphabet, it fails.
 - An Alphabet refuses a repeated symbol. Choices accepts one, and codes it by its first count above zero.
 - Symbols are matched by `==`, which is all that "exactly" means. So in Choices, -0.0 decodes as the 0.0 that was listed, and NaN is impossible. A user's `update` is shown the listed symbol in both directions.
+- Choices accepts a symbol that it can't encode, such as NaN, and its count still adds to the total. Bytes that lead to it are refused as damaged.
 - The `decode` functions refuse bytes that follow the message. A Decoder leaves them in `rest()`.
 - An Encoder has no limit on symbols. But a message of over 2^56, which would take decades to encode, is refused as damaged when it's decoded.
 - The `decode` functions have no limit on symbols unless I pass one. Decoding a self-contained message always takes one.

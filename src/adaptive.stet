@@ -254,6 +254,9 @@ pub Adaptive<S> is Prediction {
     (index, below) = @tree.find(unit_at(slot, @total()))
     (@alphabet.symbols()[index], Slots.of_frequency(below, @tree.counts()[index], @total()))
   }
+
+  // A key is always equal to itself.
+  fn can_encode_found(self, _symbol: S) -> Bool { true }
 }
 
 // The rest of this file is only for proofs.

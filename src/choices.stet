@@ -120,4 +120,7 @@ pub Choices<S> is Prediction {
 
     (@symbols[index], Slots.of_frequency(below, @frequencies[index], @total))
   }
+
+  // A symbol that isn't equal to itself, such as NaN, doesn't match its own entry.
+  fn can_encode_found(self, symbol: S) -> Bool { symbol == symbol or @slots_of(symbol) is not none }
 }

@@ -24,6 +24,9 @@ pub trait Prediction {
   // The symbol that a slot belongs to, and all of its slots.
   internal symbol_at(self, slot: Slot) -> (Self.Symbol, Slots) uses nothing
     claim result.1.has(slot)
+
+  // Whether a symbol that came from `symbol_at` could be encoded. It's quicker than `slots_of`.
+  internal can_encode_found(self, symbol: Self.Symbol) -> Bool uses nothing
 }
 
 // Whether each of the symbol's slots decodes to it, in just the form that `as_decoded` says.
@@ -32,6 +35,7 @@ pub spec fn gives_back<P: Prediction>(prediction: P, symbol: P.Symbol) -> Bool {
     if prediction.slots_of(symbol) is some(slots) and slots.has(slot) {
       prediction.symbol_at(slot) == (symbol, slots)
         and identical(prediction.symbol_at(slot).0, prediction.as_decoded(symbol))
+        and prediction.can_encode_found(prediction.symbol_at(slot).0)
     }
   }
 }

@@ -198,6 +198,9 @@ pub Table<S> is Prediction {
     index = index_at(@boundaries, slot, @buckets[bucket], @buckets[bucket + 1])
     (@alphabet.symbols()[index], Slots { start: @boundaries[index], end: @boundaries[index + 1] })
   }
+
+  // A key is always equal to itself.
+  fn can_encode_found(self, _symbol: S) -> Bool { true }
 }
 
 fn boundaries_of(frequencies: [Int], total: Total) -> List<Int> {
