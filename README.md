@@ -28,7 +28,7 @@ fn main() {
 - Pass `max_symbols` for bytes that you don't trust, since 8 bytes can hold 65,536 symbols.
 - Damage may fail with a `DecodeError`, or may give wrong symbols. That depends on the model: under 256 equal frequencies, nearly every flipped bit goes unnoticed. Add a checksum if you need to know.
 - Encoding a symbol that the model rules out fails with `Impossible`, which has its position.
-- A program that says `must not panic` can't be released with this package, since that line doesn't use a package's claims. Say `must only panic explicitly` instead, and put `claim never panics` on your own functions that call the package.
+- A program that says `must not panic` can't be released with this package, since that line doesn't use a package's claims. Say `must only panic explicitly` instead, and put `claim never panics` on your own functions that call the package. Comparing symbols of a recursive type can run out of stack, so for those write `claim never panics except ["deep values"]`. The claim also covers your own `predict`, `update` and `==`, which both encoding and decoding call.
 
 ## Models
 | Model | Made by | Coded by |
