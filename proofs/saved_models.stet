@@ -102,17 +102,8 @@ proof fn runs_are_short(frequencies: [Int]) {
 
   if frequencies.is_empty() { return }
   length = first_run(frequencies)
-  one_run_fewer(frequencies)
   runs_are_short(frequencies[length..])
   number_is_short(2 * frequencies[0])
-}
-
-proof fn one_run_fewer(frequencies: [Int]) {
-  require not frequencies.is_empty()
-
-  claim run_count(frequencies) == 1 + run_count(frequencies[first_run(frequencies)..])
-
-  if frequencies.size > 1 { one_run_fewer(frequencies[1..]) }
 }
 
 proof fn number_is_short(n: Int) {

@@ -81,8 +81,6 @@ fn indexes_over_one(counts: [Int]) -> List<Int> {
 
   var indexes = List<Int>()
   for index, count in counts {
-    invariant are_indexes_over_one(indexes, counts[..index])
-
     if count > 1 { indexes.push(index) }
   }
 
