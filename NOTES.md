@@ -1,7 +1,7 @@
 # Notes
 
 ## Open questions about the spec
-- Should a coarser table ever drop a rare symbol? The ticket's rounding would take 90, 9, 1 with a top of 10 to 10, 1, 0, but SPEC.md and rule 4 say that scaling never makes a possible symbol impossible. So a frequency above 0 that would round to 0 becomes 1, which gives 10, 1, 1.
+None.
 
 ## Rules that must always hold
 1. I get back exactly what I encoded, if I decode with the same starting model.

@@ -66,7 +66,14 @@ fn main() {
 
 An Alphabet's symbols have to work as a Map's keys, while those of Choices only need `==`. Counts that add up to more than 2^24 are scaled down, but never to zero. So up to 2^24 symbols can be possible at once, or just under 2^23 in an adaptive model.
 
-With 256 symbols, bench/main.stet takes about 15 ns to encode one under a table and 10 ns to decode it, on one Xeon core. An adaptive model takes about 40 and 55 ns.
+A symbol that isn't `==` to itself, such as NaN, can be listed in Choices, but doesn't match its own entry. So encoding NaN fails with `Impossible`, and bytes that lead to it are `damaged`.
+
+## Time and memory
+These figures are from bench/, on one Xeon core.
+- With 256 symbols, it takes about 20 ns to encode one under a table and 12 ns to decode it. An adaptive model takes about 60 and 75 ns.
+- A Table takes at most about 48 bytes for each symbol in its alphabet. 65,536 tables of 256 symbols take 0.4 s to make and save, and 532 MiB.
+- Twelve million 12-bit values, in self-contained tiles of 16 by 16, take about 4 s to pack and 1.5 s to unpack.
+- An adaptive model's halving takes time for each count that's over 1, and a high increment halves often. Two million 20-bit ids, of which four are in use at a time, take about 0.3 s each way, with an increment of 16 or of 65,536. Ids that never repeat take up to 2.5 µs each.
 
 ## Saving a model
 `model.save()` gives a Table or an Adaptive as bytes, and `Table.load(bytes, alphabet)` or `Adaptive.load(bytes, alphabet)` makes it again. An adaptive model keeps its counts and its `learning`, and goes on from there. The bytes don't hold the symbols, so load with the same alphabet, in the same order. Only its size can be checked.
@@ -136,7 +143,7 @@ fn main() {
 - `unpack` always takes a limit, since the bytes choose their own model. It fails with a `DecodeError`, and refuses a cut message and bytes after the end.
 - `pack` fails with a `ModelError`. For a symbol outside the alphabet that's `not_in_alphabet`, which has its position.
 - Use the same alphabet for both. A message under equal frequencies doesn't even hold its size.
-- `pack` makes two tables and codes the message twice, and `unpack` makes one. For a short message that's most of the time, at about 6 ms a table in the example above.
+- `pack` makes two tables and codes the message twice, and `unpack` makes one. For a short message that's most of the time, and it's in proportion to the alphabet's size. The example above takes about 1.5 ms to pack and 0.5 ms to unpack.
 
 ## Overhead
 A symbol's information is log2(T / f) bits, where f is its frequency and T is the total, as the model had them just then. If Choices lists a symbol twice, f is only its first frequency above zero, so merge repeats yourself. For n symbols, whatever the model and the symbols are:
@@ -199,8 +206,9 @@ These are proved for all three kinds of prediction (Table, Adaptive and Choices)
 - **The bytes.** The `encode` functions and an Encoder write exactly what the format above says, for the model's frequencies. Counts are scaled by the formula in NOTES.md, and an adaptive model learns as `Learning` says.
 - **The overhead.** Their output is within the formula above, with both of its figures (proofs/output_size.stet). The two kinds of rounding cost no more than its table says.
 - **Refusals.** A message is refused just if its model calls one of its symbols impossible, and a refusal leaves an Encoder as it was. A new model refuses just the symbols that weren't given a count above zero. An adaptive model never loses a symbol, however often it halves its counts, and gains one just when you `update` it with that symbol. Making an alphabet or a model fails only on a repeated symbol, on counts that can't be scaled or don't match the symbols, or on a limit that's too low.
-- **No panics.** Making an alphabet or a model, `Adaptive.update`, `Encoder.put`, `Encoder.finish`, `Decoder.new`, `Decoder.next` and the static and adaptive `encode` and `decode` functions never panic and always end, whatever the counts, symbols or bytes. For `encode`, `decode`, `encode_choices` and `decode_choices`, that's proved of just two sample models: one goes through any predictions that it keeps, and one builds Choices from any lists. Your own `predict` and `update` are up to you.
-- **Damaged bytes.** The `decode` functions give no more than `max_symbols` symbols, and a new Decoder's `remaining` is no more than that. `Decoder.next` gives only a symbol that its prediction calls possible.
+- **No panics.** Making an alphabet or a model, `Adaptive.update`, `Encoder.put`, `Encoder.finish`, `Decoder.new`, `Decoder.next` and the static and adaptive `encode` and `decode` functions never panic and always end, whatever the counts, symbols or bytes, and however many symbols an Encoder holds. For `encode`, `decode`, `encode_choices` and `decode_choices`, that's proved of just two sample models: one goes through any predictions that it keeps, and one builds Choices from any lists. Your own `predict` and `update` are up to you.
+- **Damaged bytes.** The `decode` functions give no more than `max_symbols` symbols, and a new Decoder's `remaining` is no more than that. `Decoder.next` gives only a symbol that its prediction calls possible. That's also proved of Choices of F64, which may list a NaN.
+- **The cost of a table.** For n counts, `Table.new` takes at most 24n + 32 steps and 128n + 256 bytes, as Stet counts them. A step is roughly one pass of a loop, and a list counts as up to twice its size.
 - **Saved models.** `save` writes what the format says, within the size above. `load_first` gives back the same frequencies and learning, and the bytes that follow, which `load` refuses. `encode_static` and `encode_adaptive` then give the same bytes under the loaded model as under the original, and refuse the same messages (proofs/saved_models.stet). Saving and loading never panic and always end, and whatever the bytes are, a model that loads is one that `Table.new` or `Adaptive.with_counts` can make.
 - **Coarser tables.** `coarsened` refuses just a top under 1, as `top_too_low`, and otherwise gives a table over the same alphabet with the frequencies described above. The same symbols have a frequency above zero, one that was at least as frequent as another still is, and `save` gives no more bytes than for the original (proofs/coarser_tables.stet). It never panics and always ends.
 - **Self-contained messages.** `unpack` returns the symbols that `pack` was given, if `max_symbols` allows that many, and never more symbols than that, whatever the bytes. `pack` writes one byte and then the shorter of the two forms, with no table in a tie. It refuses just a message with a symbol outside the alphabet, or with over 2^24 different ones (proofs/self_contained.stet). Neither call panics, and both always end.
@@ -209,6 +217,9 @@ For a model of your own, the round trip, the bytes, the overhead and the refusal
 
 These are only tested.
 - Other types of symbol. The importer scripts in test/ release programs that use them.
+- That a program which follows the advice on panics can be released. The scripts make every call, with texts, floats and trees as the symbols.
+- That a decoded symbol could have been encoded, if its type has an `==` of its own.
+- Real time and memory, and that no `Learning` makes a symbol slow (test/limits.sh).
 - Other types of state, including one that can't be copied.
 - That a Decoder refuses to read past the message's last symbol, and that it reads back a message which mixes kinds of prediction.
 - What happens when your `predict` or `update` fails, and which error a refusal gives. Of an `Impossible`'s position, only `Encoder.put`'s is proved.
