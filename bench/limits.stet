@@ -52,6 +52,24 @@ fn check_contexts() {
   if usage().peak_bytes >= 1 << 30 { panic("the tables should take under 1 GiB") }
 }
 
+// Whatever their size and counts, tables take little time and memory for each symbol.
+fn check_any_tables() {
+  symbols_in_all = 1 << 22
+  for size in [16, 17, 256, 257, 4096, 4097, 65_536] {
+    alphabet = numbers(size)
+    for (common, rare) in [(1, 1), (1, 0), (1 << 40, 1)] {
+      counts = List.filled_by(size, i => if i % 16 == 0 { common } else { rare })
+      _ = timed("making tables of {size} counts of {common} and {rare}", 1s, () => {
+        List.filled_by(symbols_in_all / size, _ => Table.new(alphabet, counts))
+      })
+    }
+  }
+
+  bytes_each = usage().peak_bytes / symbols_in_all
+  Console.print("they took up to {bytes_each} bytes a symbol")
+  if bytes_each >= 80 { panic("tables should take under 80 bytes a symbol") }
+}
+
 // Makes the round trip, each way within the limit, and returns the message's size.
 fn learned_size(job: Str, symbols: [Int], model: Adaptive<Int>, limit: Duration) -> Size {
   bytes = timed("encoding {job}", limit, () => ans.encode_adaptive(symbols, model))
@@ -95,6 +113,7 @@ fn main() {
   match Env.args() {
     ["tiles"] => check_tiles()
     ["contexts"] => check_contexts()
+    ["tables"] => check_any_tables()
     ["ids"] => check_ids()
     ["learning"] => check_any_learning()
     else => panic("name one job")

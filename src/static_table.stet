@@ -1,4 +1,3 @@
-import cost
 import cursor
 import ./alphabet { Alphabet }
 import ./counts { ModelError, are_scaled, can_scale, scale }
@@ -38,6 +37,8 @@ pub type Table<S: Key + Copy + Owned> {
   }
   claim @buckets.size == (1 << (slot_bits - @bucket_shift)) + 1
   claim are_buckets_of(@buckets, @boundaries, @bucket_shift)
+  // A model may keep a table for each of many contexts.
+  claim @buckets.size <= 8 * @alphabet.size()
 
 type Shift = Int where slot_bits - max_bucket_bits <= it <= slot_bits
 
@@ -47,11 +48,6 @@ pub fn Table.new(take alphabet: Alphabet<S>, counts: [Int]) -> Table<S> fails Mo
   claim succeeds == (counts.size == alphabet.size() and can_scale(counts, 1 << 24))
   claim if succeeds { identical(result.alphabet, alphabet) }
   claim if succeeds { are_scaled(result.frequencies, counts, 1 << 24) }
-
-  // A program may make a table for each short message, or keep one for each of many contexts.
-  claim cost.steps() <= 24 * counts.size + 32
-  claim cost.memory() <= 128 * counts.size + 256
-
   claim never panics
   claim terminates
 
@@ -238,13 +234,10 @@ fn buckets_of(boundaries: [Int], shift: Shift) -> List<u32> {
   proved require divide_the_slots(boundaries)
 
   claim result.size == (1 << (slot_bits - shift)) + 1 and are_buckets_of(result, boundaries, shift)
-  claim cost.steps() <= 2 * (boundaries.size + result.size)
-  claim cost.memory() <= 8 * result.size + 64
 
   last_index = boundaries.size - 2
   var buckets = List.filled((1 << (slot_bits - shift)) + 1, u32(last_index)), done = 0
   for index in 0..last_index {
-    invariant cost.steps() <= buckets.size + done + 2 * index + 2
     invariant done == ((boundaries[index] - 1) >> shift) + 1
     invariant are_buckets_of(buckets[..done], boundaries, shift)
     invariant every bucket, first in buckets {

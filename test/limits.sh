@@ -6,6 +6,6 @@ folder=$(mktemp -d)
 trap 'rm -rf "$folder"' EXIT
 
 stet build bench/limits.stet -o "$folder/limits"
-for job in tiles contexts ids learning; do
+for job in tiles contexts tables ids learning; do
   timeout 120 "$folder/limits" "$job"
 done
