@@ -25,7 +25,8 @@ fn main() {
 ```
 
 - Decode with the same starting model. The bytes say how many symbols there are, but don't hold the model. You can save that too, or use `pack`.
-- Pass `max_symbols` for bytes that you don't trust, since 8 bytes can hold 65,536 symbols.
+- Pass `max_symbols` for bytes that you don't trust. There's no limit otherwise, and 8 bytes can hold 65,536 symbols.
+- The `decode` functions refuse bytes that follow the message. A Decoder leaves them in `rest()`.
 - Damage may fail with a `DecodeError`, or may give wrong symbols. That depends on the model: under 256 equal frequencies, nearly every flipped bit goes unnoticed. Add a checksum if you need to know.
 - Encoding a symbol that the model rules out fails with `Impossible`, which has its position.
 - A program that says `must not panic` can't be released with this package, since that line doesn't use a package's claims. Say `must only panic explicitly` instead, and put `claim never panics` on your own functions that call the package. Comparing symbols of a recursive type can run out of stack, so for those write `claim never panics except ["deep values"]`. The claim also covers your own `predict`, `update` and `==`, which both encoding and decoding call.
@@ -66,7 +67,7 @@ fn main() {
 
 An Alphabet's symbols have to work as a Map's keys, while those of Choices only need `==`. Counts that add up to more than 2^24 are scaled down, but never to zero. So up to 2^24 symbols can be possible at once, or just under 2^23 in an adaptive model.
 
-A symbol that isn't `==` to itself, such as NaN, can be listed in Choices, but doesn't match its own entry. So encoding NaN fails with `Impossible`, and bytes that lead to it are `damaged`.
+A symbol that isn't `==` to itself, such as NaN, can be listed in Choices, and its count adds to the total, but it doesn't match its own entry. So encoding NaN fails with `Impossible`, and bytes that lead to it are `damaged`.
 
 ## Time and memory
 These figures are from bench/, on one Xeon core.
@@ -160,50 +161,12 @@ If no total is over 65,536, then 0.0011 can replace 0.007. Here is where the bit
 | Rounding the state | log2(1 + 2^-15), which is under 0.00005 bits a symbol |
 
 ## The format
-A message is its number of symbols, as an unsigned LEB128 varint, and then a block for each 65,536 of them, of which the last may be shorter. It holds no model and no checksum.
-
-Say that a prediction's frequencies add up to T, a symbol's is f, and those before it add up to c. The symbol has the slots from `start = c * 2^32 / T` up to `(c + f) * 2^32 / T`, and `size` is the number of them. All division rounds down.
-
-A block is coded from its last symbol to its first, beginning with `x = 2^47`. For each symbol:
-1. While `x >= size * 2^31`, spill the low 16 bits of x, and shift them out.
-2. Set x to `x / size * 2^32 + x % size + start`.
-
-The block is the final x in 8 bytes, followed by the spilled words, the latest first. Both are big-endian.
-
-To decode a block, read x, which has to be from 2^47 up to but not including 2^63. For each symbol, from first to last:
-1. The symbol is the one that has the slot `x % 2^32`.
-2. Set x to `x / 2^32 * size + x % 2^32 - start`.
-3. While `x < 2^47`, set x to `x * 2^16` plus the next word.
-
-The block is damaged unless x ends as 2^47.
-
-### A saved model
-Each number here is a varint too, which a reader accepts with padding, up to 10 bytes.
-1. One byte gives the kind: `T` (0x54) for a table, or `A` (0x41) for an adaptive model.
-2. The alphabet's size follows.
-3. An adaptive model has its increment next, and then its limit.
-4. Then come the frequencies, in the alphabet's order, until every symbol has one. A run of n neighbouring symbols with the frequency f is the number `2 * f` if n is 1, and otherwise `2 * f + 1` followed by `n - 2`.
-
-A writer makes each run as long as it can, but a reader accepts shorter ones. It refuses a run that passes the alphabet's end, and a total that's 0 or over the limit, which for a table is 2^24. An increment has to be at least 1, and a limit from `2 * (alphabet's size + increment)` to 2^24.
-
-So in hex, the table 90, 9, 1 is `54 03 b4 01 12 02`. An adaptive model with the counts 1, 1, 0, an increment of 4 and a limit of 16 is `41 03 04 10 03 00 00`.
-
-After an adaptive model codes a symbol, it adds the increment to that symbol's frequency. If the total is then over the limit, it halves every frequency, rounding up.
-
-### A self-contained message
-Its first byte says what follows, and nothing may come after that.
-
-| Byte | What follows |
-|-|-|
-| `F` (0x46) | A saved table, and then a message under it |
-| `E` (0x45) | A message in which every symbol of the alphabet has the frequency 1 |
-
-A writer fits the table to the counts of its symbols, scaled as NOTES.md says. It takes the shorter form, or `E` in a tie. With over 2^24 symbols in the alphabet it has to take `F`, except that an empty list is always `45 00`.
+[docs/format.md](docs/format.md) gives the bytes of a message and of a saved model, and the formula that scales counts.
 
 ## What's proved, and what's tested
 These are proved for all three kinds of prediction (Table, Adaptive and Choices), with Int as the type of symbol. None of them covers running out of memory.
 - **The round trip.** Each of the four `decode` functions returns the symbols that its `encode` was given, from the same starting model, if `max_symbols` allows that many (proofs/round_trip.stet). A Decoder does the same for an Encoder, if it gets the same prediction for each symbol, all of one kind (proved.stet). For `decode` and `decode_choices` it's also proved with F64 symbols, which come back `==`, even if the model can tell 0.0 from -0.0.
-- **The bytes.** The `encode` functions and an Encoder write exactly what the format above says, for the model's frequencies. Counts are scaled by the formula in NOTES.md, and an adaptive model learns as `Learning` says.
+- **The bytes.** The `encode` functions and an Encoder write exactly what the format says, for the model's frequencies. Counts are scaled by the format's formula, and an adaptive model learns as `Learning` says.
 - **The overhead.** Their output is within the formula above, with both of its figures (proofs/output_size.stet). The two kinds of rounding cost no more than its table says.
 - **Refusals.** A message is refused just if its model calls one of its symbols impossible, and a refusal leaves an Encoder as it was. A new model refuses just the symbols that weren't given a count above zero. An adaptive model never loses a symbol, however often it halves its counts, and gains one just when you `update` it with that symbol. Making an alphabet or a model fails only on a repeated symbol, on counts that can't be scaled or don't match the symbols, or on a limit that's too low.
 - **No panics.** Making an alphabet or a model, `Adaptive.update`, `Encoder.put`, `Encoder.finish`, `Decoder.new`, `Decoder.next` and the static and adaptive `encode` and `decode` functions never panic and always end, whatever the counts, symbols or bytes, and however many symbols an Encoder holds. For `encode`, `decode`, `encode_choices` and `decode_choices`, that's proved of just two sample models: one goes through any predictions that it keeps, and one builds Choices from any lists. Your own `predict` and `update` are up to you.

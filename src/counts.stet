@@ -33,7 +33,7 @@ pub spec fn can_scale(counts: [Int], limit: Int) -> Bool {
   counts.all(count => count >= 0) and 1 <= counts.count(count => count > 0) <= limit
 }
 
-// The formula in NOTES.md, which stored messages depend on.
+// The formula in docs/format.md, which stored messages depend on.
 pub spec fn are_scaled(frequencies: [Int], counts: [Int], limit: Int) -> Bool {
   if counts.sum() <= max(limit, 0) { return frequencies == counts }
   spare = limit - counts.count(count => count > 0)

@@ -1,5 +1,5 @@
-// What a model says of a symbol, in README.md's terms. This is only for proofs, and it shares no
-// arithmetic with the code, so that they can be held against each other.
+// What a model says of a symbol, in docs/format.md's terms. This is only for proofs, and it shares
+// no arithmetic with the code, so that they can be held against each other.
 
 import ./format { message_bytes }
 import ./slots { Slots }

@@ -1,5 +1,5 @@
-// The bytes of a saved model, as README.md gives them. This module knows only of numbers, and each
-// kind of model makes itself from those by its usual constructor.
+// The bytes of a saved model, as docs/format.md gives them. This module knows only of numbers, and
+// each kind of model makes itself from those by its usual constructor.
 
 import cursor { Cursor }
 import leb128

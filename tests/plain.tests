@@ -1,4 +1,4 @@
-// A slow, obvious coder, written from README.md and NOTES.md, that calls nothing of the package's.
+// A slow, obvious coder, written from the pages in docs/, that calls nothing of the package's.
 
 import random
 
