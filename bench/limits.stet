@@ -1,8 +1,9 @@
 // Jobs that have a limit on their time or memory. test/limits.sh runs each in a process of its own.
 // Time is the processor's, so that other work on the machine doesn't count.
 
-import ans { Adaptive, Alphabet, Learning, Table }
+import ans { Adaptive, Learning, Table }
 import unix { Process }
+import /tests/numbered { alphabet_of_size }
 
 data Usage { time: Duration, peak_bytes: Int }
 
@@ -20,11 +21,9 @@ fn timed<T: Owned, E>(job: Str, limit: Duration, work: fn() -> T fails E) -> T f
   answer
 }
 
-fn numbers(size: Size) -> Alphabet<Int> { Alphabet.of(List.filled_by(size, i => i)) }
-
 // Twelve million 12-bit values, in tiles of 16 by 16.
 fn check_tiles() {
-  alphabet = numbers(4096)
+  alphabet = alphabet_of_size(4096)
   tiles = List.filled_by(46_875, t => List.filled_by(256, i => 2040 + (t + i * i) % 17))
   packed = timed("packing tiles", 10s, () => tiles.map(tile => ans.pack(tile, alphabet)))
   sizes = packed.map(bytes => bytes.size)
@@ -38,7 +37,7 @@ fn check_tiles() {
 
 // A table for each pair of bytes.
 fn check_contexts() {
-  alphabet = numbers(256)
+  alphabet = alphabet_of_size(256)
   saved_size = timed("making and saving tables", 5s, () => {
     tables = List.filled_by(65_536, context => {
       Table.new(alphabet, List.filled_by(256, i => if i == context % 256 { 1000 } else { 1 }))
@@ -56,7 +55,7 @@ fn check_contexts() {
 fn check_any_tables() {
   symbols_in_all = 1 << 22
   for size in [16, 17, 256, 257, 4096, 4097, 65_536] {
-    alphabet = numbers(size)
+    alphabet = alphabet_of_size(size)
     for (common, rare) in [(1, 1), (1, 0), (1 << 40, 1)] {
       counts = List.filled_by(size, i => if i % 16 == 0 { common } else { rare })
       _ = timed("making tables of {size} counts of {common} and {rare}", 1s, () => {
@@ -80,7 +79,7 @@ fn learned_size(job: Str, symbols: [Int], model: Adaptive<Int>, limit: Duration)
 
 // Two million 20-bit ids, of which four are in use at a time.
 fn check_ids() {
-  alphabet = numbers(1 << 20)
+  alphabet = alphabet_of_size(1 << 20)
   ids = List.filled_by(2_000_000, i => i / 500 * 4 + i % 4)
   for (increment, expected) in [(16, 3_432_443), (1024, 2_043_661), (65_536, 769_009)] {
     model = Adaptive.new(alphabet, Learning { increment })
@@ -94,7 +93,7 @@ fn check_ids() {
 // same as for an id above.
 fn check_any_learning() {
   for size in [1 << 12, 1 << 16, 1 << 20] {
-    alphabet = numbers(size)
+    alphabet = alphabet_of_size(size)
     symbols = List.filled_by(200_000, i => 2 * i * 7919 % size)
     for (even, odd) in [(1, 1), (1, 0), (1000, 1000)] {
       counts = List.filled_by(size, i => if i % 2 == 0 { even } else { odd })

@@ -1,6 +1,5 @@
+import /tests/numbered { alphabet_of_size, numbers }
 import ./choices { Choices }
-
-fn numbers(size: Size) -> List<Int> { List.filled_by(size, i => i) }
 
 test "a table agrees with a plain list of choices" (before: [Size], after: [u8], slot: Slot) {
   counts = before.map(Int) + [1] + after.map(Int)
@@ -16,8 +15,8 @@ test "a table agrees with a plain list of choices" (before: [Size], after: [u8],
 }
 
 test "a table's frequencies make the same table again" {
-  model = Table.new(Alphabet.of(numbers(4)), [1 << 60, 0, 1, 1 << 50])
+  model = Table.new(alphabet_of_size(4), [1 << 60, 0, 1, 1 << 50])
   expect Table.new(model.alphabet, model.frequencies).boundaries == model.boundaries
 }
 
-expect Table.new(Alphabet.of(numbers(3)), [1, 2]) fails :wrong_number_of_counts(3)
+expect Table.new(alphabet_of_size(3), [1, 2]) fails :wrong_number_of_counts(3)

@@ -1,17 +1,17 @@
 // Codes under the largest alphabets that the package allows, and saves their models.
 
 import ans { Adaptive, Alphabet, Table }
+import /tests/numbered { alphabet_of_size }
 
 const max_table_size = 1 << 24
 const max_adaptive_size = (1 << 23) - 16
-
-fn numbers(size: Size) -> Alphabet<Int> { Alphabet.of(List.filled_by(size, i => i)) }
 
 // Several blocks of symbols from all over an alphabet, including its first and last.
 fn scattered(size: Int) -> List<Int> { List.filled_by(300_000, i => i * 7919 % size) + [size - 1] }
 
 fn check_table() {
-  model = Table.new(numbers(max_table_size), List.filled_by(max_table_size, i => 1 + i * i))
+  model =
+    Table.new(alphabet_of_size(max_table_size), List.filled_by(max_table_size, i => 1 + i * i))
   symbols = scattered(max_table_size)
   bytes = ans.encode_static(symbols, model)
   if ans.decode_static(bytes, model) != symbols { panic("the table's symbols didn't read back") }
@@ -30,7 +30,7 @@ fn check_table() {
 fn check_coarser_table() {
   var counts = List.filled_by(max_table_size, i => i % 2)
   counts[0] = max_table_size / 2
-  model = Table.new(numbers(max_table_size), counts)
+  model = Table.new(alphabet_of_size(max_table_size), counts)
   coarse = model.coarsened(63)
   if coarse.frequencies[0] != 63 or coarse.frequencies[1..] != counts[1..] {
     panic("the coarser table has the wrong frequencies")
@@ -41,7 +41,7 @@ fn check_coarser_table() {
 
 fn check_adaptive() {
   counts = List.filled(max_adaptive_size, 2)  // These are halved after a few symbols.
-  model = Adaptive.with_counts(numbers(max_adaptive_size), counts)
+  model = Adaptive.with_counts(alphabet_of_size(max_adaptive_size), counts)
   symbols = scattered(max_adaptive_size)
   loaded = Adaptive.load(model.save(), model.alphabet)
   if ans.decode_adaptive(ans.encode_adaptive(symbols, model), loaded) != symbols {
@@ -57,12 +57,14 @@ fn packed_size(symbols: [Int], alphabet: Alphabet<Int>) -> Size {
 
 // The counts add up to more than a table's total can.
 fn check_scaled_message() {
-  if packed_size(List.filled(1 << 24, 0) + [1], numbers(2)) > 2100 { panic("it carried no table") }
+  if packed_size(List.filled(1 << 24, 0) + [1], alphabet_of_size(2)) > 2100 {
+    panic("it carried no table")
+  }
 }
 
 // This alphabet is too large for equal frequencies, or for a message that uses all of it.
 fn check_message_beyond_equal() {
-  alphabet = numbers(max_table_size + 1)
+  alphabet = alphabet_of_size(max_table_size + 1)
   if packed_size([], alphabet) > 2 { panic("an empty message is too long") }
   _ = packed_size(scattered(max_table_size + 1), alphabet)
   _ = ans.pack(alphabet.symbols(), alphabet) catch :too_many_symbols(_) { return }

@@ -1,4 +1,5 @@
 import ans { Adaptive, Alphabet, Learning }
+import ./numbered { alphabet_of_size, numbers }
 import ./plain
 
 type Base = a | c | g | t
@@ -20,15 +21,18 @@ test "counts grow up to the limit, and are then halved, rounding up" {
   expect model.total() == 14
 }
 
-type Small = Int where 0 <= it < 64
+type Below64 = Int where 0 <= it < 64
 
 // Few counts are over 1 at first, and they're halved another way once many are.
-test "a larger alphabet learns as a plain list does" (raised: [(Small, Small)], seen: [Small]) {
+test "a larger alphabet learns as a plain list does" (
+  raised: [(Below64, Below64)],
+  seen: [Below64],
+) {
   var start = List.filled_by(64, i => i % 2)
   for (index, count) in raised { start[index] += count }
   increment = each(1, 2, 50, 5000)
   limit = 2 * (64 + increment)
-  alphabet = Alphabet.of(plain.numbers(64))
+  alphabet = alphabet_of_size(64)
   var model = Adaptive.with_counts(alphabet, start, Learning { increment, limit })
   var counts = plain.scaled(start, limit)
   for step in 0..20 * seen.size {
@@ -39,7 +43,7 @@ test "a larger alphabet learns as a plain list does" (raised: [(Small, Small)], 
     expect model.frequencies() == counts
   }
 
-  possible = plain.numbers(64).filter(symbol => counts[symbol] > 0)
+  possible = numbers(64).filter(symbol => counts[symbol] > 0)
   expect ans.encode_adaptive(possible, model)
     == plain.encode(plain.adaptive_odds(possible, counts, increment, limit))
 }

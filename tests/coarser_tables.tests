@@ -1,13 +1,7 @@
 import ans { Alphabet, ModelError, Table }
+import ./numbered { numbers, table_of }
 import ./plain
-
-type Weather = sun | rain | snow
-
-fn climate() -> Table<Weather> { Table.new(Alphabet.of(copy Weather.all), [90, 9, 1]) }
-
-fn table_of(counts: [Int]) -> Table<Int> {
-  Table.new(Alphabet.of(plain.numbers(counts.size)), counts)
-}
+import ./weather { Weather, climate }
 
 fn long_tail() -> Table<Int> { table_of(List.filled_by(256, i => 4_000_000 / (i + 8))) }
 
@@ -50,7 +44,7 @@ test "a table with a long tail saves much smaller" {
 }
 
 test "a message is hardly longer under a coarser table, and reads back once that's loaded" {
-  message = plain.numbers(256).flat_map(i => List.filled(1024 / (i + 8), i))
+  message = numbers(256).flat_map(i => List.filled(1024 / (i + 8), i))
   coarse = long_tail().coarsened(63)
   bytes = ans.encode_static(message, coarse)
   expect message.size == 3521

@@ -1,17 +1,18 @@
 import ans { Adaptive, Alphabet, Choices, Learning, Table }
+import ./numbered { alphabet_of_size, numbers, table_of }
 import ./plain
 
 type Kind = fixed | adaptive | choices
 
 const counts: List<Int> = [9_000_000, 70_000, 500, 3, 1, 0]
 
-fn fixed() -> Table<Int> { Table.new(Alphabet.of(plain.numbers(6)), counts) }
+fn fixed() -> Table<Int> { table_of(counts) }
 
 fn adaptive() -> Adaptive<Int> {
-  Adaptive.with_counts(Alphabet.of(plain.numbers(6)), counts, Learning { limit: 200 })
+  Adaptive.with_counts(alphabet_of_size(6), counts, Learning { limit: 200 })
 }
 
-fn choices() -> Choices<Int> { Choices.new(plain.numbers(6), counts) }
+fn choices() -> Choices<Int> { Choices.new(numbers(6), counts) }
 
 fn encode(kind: Kind, symbols: [Int]) -> List<u8> {
   match kind {
@@ -74,7 +75,7 @@ fn block_edges(kind: Kind, symbols: [Int]) -> List<Int> {
 
 // The count, and each block's state, first word and last word.
 fn near_edges(edges: [Int]) -> List<Int> {
-  plain.numbers(edges[edges.size - 1]).filter(at => edges.any(edge => edge - 3 <= at < edge + 10))
+  numbers(edges[edges.size - 1]).filter(at => edges.any(edge => edge - 3 <= at < edge + 10))
 }
 
 test "a message of several blocks is refused if it's cut anywhere" {
@@ -134,22 +135,26 @@ test "any bytes give only possible symbols, until the damage is noticed" (
 
 // The format has no checksum, and this is why README.md tells users to add one.
 test "under equal frequencies, a flipped word gives a wrong symbol and no error" {
-  flat = Table.new(Alphabet.of(plain.numbers(256)), List.filled(256, 1))
+  flat = table_of(List.filled(256, 1))
   symbols = plain.skewed_sample(100, 256)
   var bytes = ans.encode_static(symbols, flat)
   bytes[50] ^= 1
   expect ans.decode_static(bytes, flat) != symbols
 }
 
-type Few = List<u32> where it.size <= 40
+type ShortList = List<u32> where it.size <= 40
 
-test "under any counts, a cut or an extra byte is refused" (drawn: Few, picks: Few, extra: u8) {
+test "under any counts, a cut or an extra byte is refused" (
+  drawn: ShortList,
+  picks: ShortList,
+  extra: u8,
+) {
   weights = drawn.map(count => Int(count) + 1) + [1]
   symbols = picks.map(pick => Int(pick) % weights.size)
-  numbers = plain.numbers(weights.size)
-  check_ends(symbols, Table.new(Alphabet.of(numbers), weights), extra)
-  check_ends(symbols, Adaptive.with_counts(Alphabet.of(numbers), weights), extra)
-  check_ends(symbols, Choices.new(numbers, weights), extra)
+  listed = numbers(weights.size)
+  check_ends(symbols, Table.new(Alphabet.of(listed), weights), extra)
+  check_ends(symbols, Adaptive.with_counts(Alphabet.of(listed), weights), extra)
+  check_ends(symbols, Choices.new(listed, weights), extra)
 }
 
 fn check_ends<P: ans.Prediction>(symbols: [P.Symbol], model: P, extra: u8) {

@@ -1,5 +1,6 @@
 import ans { Adaptive, Alphabet, Choices, Learning, Table }
 import codec
+import ./numbered { UpTo300, alphabet_of_size, numbers }
 import ./plain
 
 // These bytes came from a separate coder, in Python. If they change, stored messages won't decode.
@@ -18,23 +19,23 @@ test "the bytes are the same everywhere" {
 
 // Codes under each kind of model, starting from counts that may have to be scaled.
 fn check_each_kind(counts: [Int], picks: [Size], learning: Learning = Learning {}) {
-  numbers = plain.numbers(counts.size)
-  possible = numbers.filter(symbol => counts[symbol] > 0)
+  listed = numbers(counts.size)
+  possible = listed.filter(symbol => counts[symbol] > 0)
   symbols = picks.map(pick => possible[pick % possible.size])
   frequencies = plain.scaled(counts, 1 << 24)
   bytes = plain.encode(plain.static_odds(symbols, frequencies))
 
-  model = Table.new(Alphabet.of(numbers), counts)
+  model = Table.new(Alphabet.of(listed), counts)
   expect model.frequencies == frequencies
   expect ans.encode_static(symbols, model) == bytes
   expect ans.decode_static(bytes, model) == symbols
 
-  choices = Choices.new(numbers, counts)
+  choices = Choices.new(listed, counts)
   expect choices.frequencies == frequencies
   expect ans.encode_choices(symbols, (), _ => choices, (edit _, _) => {}) == bytes
   expect ans.decode_choices(bytes, (), _ => choices, (edit _, _) => {}) == symbols
 
-  learner = Adaptive.with_counts(Alphabet.of(numbers), counts, learning)
+  learner = Adaptive.with_counts(Alphabet.of(listed), counts, learning)
   learned = plain.encode(plain.adaptive_odds(symbols, counts, learning.increment, learning.limit))
   expect learner.frequencies() == plain.scaled(counts, learning.limit)
   expect ans.encode_adaptive(symbols, learner) == learned
@@ -59,17 +60,15 @@ test "so they are for counts that add up to the limit, or just under or over it"
 }
 
 fn check_adaptive(symbols: [Int], size: Size, increment: ans.Total, limit: ans.Total) {
-  model = Adaptive.new(Alphabet.of(plain.numbers(size)), Learning { increment, limit })
+  model = Adaptive.new(alphabet_of_size(size), Learning { increment, limit })
   bytes = plain.encode(plain.adaptive_odds(symbols, List.filled(size, 1), increment, limit))
   expect ans.encode_adaptive(symbols, model) == bytes
   expect ans.decode_adaptive(bytes, model) == symbols
 }
 
-type Small = Int where 1 <= it <= 300
-
 test "an adaptive model's bytes are the plain coder's" (
-  size: Small,
-  increment: Small,
+  size: UpTo300,
+  increment: UpTo300,
   room: u16,
   picks: [Size],
 ) {

@@ -1,4 +1,5 @@
 import ans { Adaptive, Alphabet, Choices, Learning, Table }
+import ./numbered { alphabet_of_size, numbers, table_of }
 import ./plain
 
 // The limits are those in README.md.
@@ -9,7 +10,7 @@ fn check_overhead(bytes: [u8], message: [plain.Odds]) {
 }
 
 fn check_static(symbols: [Int], counts: [Int]) {
-  model = Table.new(Alphabet.of(plain.numbers(counts.size)), counts)
+  model = table_of(counts)
   check_overhead(
     ans.encode_static(symbols, model),
     plain.static_odds(symbols, plain.scaled(counts, 1 << 24)),
@@ -35,7 +36,7 @@ test "so do symbols that are certain, or nearly, where the overhead is all there
 test "so does an adaptive model" {
   limit = each(1000, 1 << 24)
   symbols = plain.skewed_sample(100_000, 20)
-  model = Adaptive.new(Alphabet.of(plain.numbers(20)), Learning { increment: 400, limit })
+  model = Adaptive.new(alphabet_of_size(20), Learning { increment: 400, limit })
   check_overhead(
     ans.encode_adaptive(symbols, model),
     plain.adaptive_odds(symbols, List.filled(20, 1), 400, limit),
@@ -50,12 +51,12 @@ fn check_own(symbols: [Int], rows: [List<Int>]) {
     plain.odds_of(symbols[i], plain.scaled(counts, 1 << 24))
   })
 
-  tables = rows.map(counts => Table.new(Alphabet.of(plain.numbers(counts.size)), counts))
+  tables = rows.map(counts => table_of(counts))
   kept = ans.encode(symbols, 0, row => tables[row], (edit row, symbol) => row = symbol % rows.size)
   built = ans.encode_choices(
     symbols,
     0,
-    row => Choices.new(plain.numbers(rows[row].size), rows[row]),
+    row => Choices.new(numbers(rows[row].size), rows[row]),
     (edit row, symbol) => row = symbol % rows.size,
   )
 

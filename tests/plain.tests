@@ -1,6 +1,7 @@
 // A slow, obvious coder, written from the pages in docs/, that calls nothing of the package's.
 
 import random
+import ./numbered { numbers }
 
 // What a model said of one symbol: its frequency, the sum of those before it, and the sum of all.
 pub data Odds { below: Int, frequency: Int, total: Int }
@@ -122,8 +123,6 @@ pub fn run_count(frequencies: [Int]) -> Int {
 pub fn information_bits(message: [Odds]) -> F64 {
   message.sum(odds => (F64(odds.total) / F64(odds.frequency)).log2())
 }
-
-pub fn numbers(size: Size) -> List<Int> { List.filled_by(size, i => i) }
 
 // Numbers below `size`, of which the smaller are likelier.
 pub fn skewed_sample(count: Size, size: Int) -> List<Int> {

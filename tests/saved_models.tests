@@ -1,16 +1,7 @@
 import ans { Adaptive, Alphabet, Decoder, Learning, LoadError, Table }
+import ./numbered { alphabet_of_size, table_of }
 import ./plain
-
-type Weather = sun | rain | snow | hail
-
-fn weather() -> Alphabet<Weather> { Alphabet<Weather>.of([:sun, :rain, :snow]) }
-fn climate() -> Table<Weather> { Table.new(weather(), [90, 9, 1]) }
-
-fn days() -> List<Weather> {
-  List.filled_by(1000, day => if day % 10 == 0 { Weather.rain } else { Weather.sun })
-}
-
-fn numbers(size: Size) -> Alphabet<Int> { Alphabet.of(plain.numbers(size)) }
+import ./weather { climate, days, weather }
 
 test "a loaded table has the saved frequencies, and codes to the same bytes" {
   expect climate().save() == ['T', 3, 0xb4, 0x01, 18, 2]
@@ -22,20 +13,19 @@ test "a loaded table has the saved frequencies, and codes to the same bytes" {
 
 test "a saved table is refused with an alphabet of another size, or if it's cut" {
   bytes = climate().save()
-  expect Table.load(bytes, Alphabet.of(copy Weather.all)) fails :wrong_alphabet_size(3)
-  expect Table.load(bytes, numbers(each(0, 2))) fails :wrong_alphabet_size(3)
+  expect Table.load(bytes, alphabet_of_size(each(0, 2, 4))) fails :wrong_alphabet_size(3)
   for size in 0..bytes.size { expect Table.load(bytes[..size], weather()) fails :truncated }
 }
 
 test "a table with a long tail is small" {
-  model = Table.new(numbers(256), List.filled_by(256, i => 4096 / (i + 1)))
+  model = table_of(List.filled_by(256, i => 4096 / (i + 1)))
   expect model.save().size <= 300
-  expect Table.load(model.save(), numbers(256)).frequencies == model.frequencies
+  expect Table.load(model.save(), alphabet_of_size(256)).frequencies == model.frequencies
 }
 
 test "one symbol can have all of the total" {
-  model = Table.new(numbers(3), [0, 1 << 24, 0])
-  expect Table.load(model.save(), numbers(3)).frequencies == [0, 1 << 24, 0]
+  model = Table.new(alphabet_of_size(3), [0, 1 << 24, 0])
+  expect Table.load(model.save(), alphabet_of_size(3)).frequencies == [0, 1 << 24, 0]
 }
 
 type Length = Int where 1 <= it <= 140
@@ -50,7 +40,7 @@ test "any table saves as the format says, and loads just from those bytes" (
   after: [u8],
 ) {
   counts = counts_of(runs)
-  alphabet = numbers(counts.size)
+  alphabet = alphabet_of_size(counts.size)
   model = Table.new(alphabet, counts)
   bytes = model.save()
   expect bytes == plain.saved_table(model.frequencies)
@@ -73,7 +63,7 @@ test "a table that couldn't have been saved is refused" {
   // An unknown kind, and no possible symbol.
   expect Table.load(varints('X', [3, 3, 1]), weather()) fails LoadError.damaged
   expect Table.load(varints('T', [3, 1, 1]), weather()) fails LoadError.damaged
-  expect Table.load(varints('T', [0]), numbers(0)) fails LoadError.damaged
+  expect Table.load(varints('T', [0]), alphabet_of_size(0)) fails LoadError.damaged
 
   // A total that's over the limit, and a number of over 64 bits.
   expect Table.load(varints('T', [3, 2 << 24, 2, 0]), weather()) fails LoadError.damaged
@@ -97,14 +87,15 @@ test "any bytes give an error, or a table that could have been made" (body: [u8]
 }
 
 fn trained() -> Adaptive<Int> {
-  var model = Adaptive.with_counts(numbers(3), [1, 1, 0], Learning { increment: 4, limit: 16 })
+  var model =
+    Adaptive.with_counts(alphabet_of_size(3), [1, 1, 0], Learning { increment: 4, limit: 16 })
   for _ in 0..3 { model.update(0) }
   model
 }
 
 test "a loaded adaptive model goes on learning and halving" {
   expect trained().save() == ['A', 3, 4, 16, 26, 2, 0]
-  var loaded = Adaptive.load(trained().save(), numbers(3))
+  var loaded = Adaptive.load(trained().save(), alphabet_of_size(3))
   expect loaded.frequencies() == [13, 1, 0]
   loaded.update(1)
   expect loaded.frequencies() == [7, 3, 0]
@@ -112,31 +103,32 @@ test "a loaded adaptive model goes on learning and halving" {
 }
 
 test "counts that have just reached the limit load as they are" {
-  model = Adaptive.with_counts(numbers(3), [15, 1, 0], Learning { increment: 5, limit: 16 })
-  expect Adaptive.load(model.save(), numbers(3)).frequencies() == [15, 1, 0]
+  model =
+    Adaptive.with_counts(alphabet_of_size(3), [15, 1, 0], Learning { increment: 5, limit: 16 })
+  expect Adaptive.load(model.save(), alphabet_of_size(3)).frequencies() == [15, 1, 0]
 }
 
 test "each kind of model refuses the other's bytes" {
   expect Adaptive.load(climate().save(), weather()) fails :wrong_kind
-  expect Table.load(trained().save(), numbers(3)) fails :wrong_kind
+  expect Table.load(trained().save(), alphabet_of_size(3)) fails :wrong_kind
 }
 
 test "models and messages read back in turn, with no lengths between them" {
   message = ans.encode_static(days(), climate())
   file = climate().save() + trained().save() + message
   (fixed, after_table) = Table.load_first(file, weather())
-  (learner, after_learner) = Adaptive.load_first(after_table, numbers(3))
+  (learner, after_learner) = Adaptive.load_first(after_table, alphabet_of_size(3))
   expect fixed.frequencies == [90, 9, 1] and learner.frequencies() == [13, 1, 0]
   expect ans.decode_static(after_learner, fixed) == days()
 
   turned = message + trained().save()
   var decoder = Decoder.new(turned)
   for day in days() { expect decoder.next(fixed) == day }
-  expect Adaptive.load(decoder.rest(), numbers(3)).frequencies() == [13, 1, 0]
+  expect Adaptive.load(decoder.rest(), alphabet_of_size(3)).frequencies() == [13, 1, 0]
 }
 
 test "a new adaptive model is small, however large its alphabet" {
-  alphabet = numbers(65_536)
+  alphabet = alphabet_of_size(65_536)
   bytes = Adaptive.new(alphabet).save()
   expect bytes.size <= 33
   expect Adaptive.load(bytes, alphabet).frequencies() == List.filled(65_536, 1)
@@ -151,7 +143,7 @@ test "any adaptive model saves as the format says, and then codes as the origina
   after: [u8],
 ) {
   counts = counts_of(runs)
-  alphabet = numbers(counts.size)
+  alphabet = alphabet_of_size(counts.size)
   step = 1 + Int(increment)
   learning = Learning { increment: step, limit: 2 * (counts.size + step) + room }
   var model = Adaptive.with_counts(alphabet, counts, learning)
@@ -169,7 +161,7 @@ test "any adaptive model saves as the format says, and then codes as the origina
   expect ans.encode_adaptive(symbols, loaded) == ans.encode_adaptive(symbols, model)
 
   expect Adaptive.load(file + [0], alphabet) fails :left_over
-  expect Adaptive.load(bytes, numbers(counts.size + 1)) fails :wrong_alphabet_size(_)
+  expect Adaptive.load(bytes, alphabet_of_size(counts.size + 1)) fails :wrong_alphabet_size(_)
   for size in 0..bytes.size {
     expect Adaptive.load_first(bytes[..size], alphabet) fails :truncated
   }
@@ -186,11 +178,11 @@ test "an adaptive model that couldn't have been saved is refused" {
   )
 
   bytes = plain.saved_adaptive(counts, increment, limit)
-  expect Adaptive.load(bytes, numbers(3)) fails LoadError.damaged
+  expect Adaptive.load(bytes, alphabet_of_size(3)) fails LoadError.damaged
 }
 
 test "a changed byte gives an error, or an adaptive model that could have been made" {
-  alphabet = numbers(3)
+  alphabet = alphabet_of_size(3)
   var bytes = trained().save()
   at = each(0..bytes.size)
   for byte in 0..256 {

@@ -1,10 +1,9 @@
 import ans { Alphabet, DecodeError, Table }
+import ./numbered { UpTo300, alphabet_of_size, numbers }
 import ./plain
 
-fn numbers(size: Size) -> Alphabet<Int> { Alphabet.of(plain.numbers(size)) }
-
 test "a tile of 16-bit residuals carries a small table" {
-  alphabet = numbers(65_536)
+  alphabet = alphabet_of_size(65_536)
   tile = List.filled_by(4096, i => 32_768 + Int(u16(i).count_ones()))
   fitted = Table.new(alphabet, alphabet.count(tile))
   expect fitted.save().size <= 50
@@ -17,11 +16,11 @@ test "a tile of 16-bit residuals carries a small table" {
 }
 
 test "a handful of symbols, or noise, carries no table" {
-  alphabet = numbers(256)
+  alphabet = alphabet_of_size(256)
   hello = "hello".bytes.map(Int)
   expect ans.encode_static(hello, Table.new(alphabet, List.filled(256, 1))).size == 13
 
-  (symbols, most) = each((hello, 14), (plain.numbers(256), 267))
+  (symbols, most) = each((hello, 14), (numbers(256), 267))
   bytes = ans.pack(symbols, alphabet)
   expect bytes.size <= most
   expect ans.unpack(bytes, alphabet, symbols.size) == symbols
@@ -31,7 +30,7 @@ test "a handful of symbols, or noise, carries no table" {
 }
 
 test "an empty list reads back, even under an empty alphabet" {
-  alphabet = numbers(each(0, 1, 256))
+  alphabet = alphabet_of_size(each(0, 1, 256))
   bytes = ans.pack([], alphabet)
   expect bytes == ['E', 0]
   expect ans.unpack(bytes, alphabet, 0) == []
@@ -40,8 +39,8 @@ test "an empty list reads back, even under an empty alphabet" {
 }
 
 test "a symbol outside the alphabet is refused, with its position" {
-  expect ans.pack([5, 6, 300], numbers(256)) fails :not_in_alphabet(2)
-  expect ans.pack([5], numbers(0)) fails :not_in_alphabet(0)
+  expect ans.pack([5, 6, 300], alphabet_of_size(256)) fails :not_in_alphabet(2)
+  expect ans.pack([5], alphabet_of_size(0)) fails :not_in_alphabet(0)
 }
 
 test "a table is carried only once it's shorter, so a tie carries none" {
@@ -50,7 +49,7 @@ test "a table is carried only once it's shorter, so a tie carries none" {
     for count in 1..40 {
       symbols = List.filled(count, symbol)
       saving = plain.without_table(symbols, 16).size - plain.with_table(symbols, 16).size
-      expect ans.pack(symbols, numbers(16))[0] == if saving > 0 { 'F' } else { 'E' }
+      expect ans.pack(symbols, alphabet_of_size(16))[0] == if saving > 0 { 'F' } else { 'E' }
       savings.add(saving)
     }
   }
@@ -58,18 +57,17 @@ test "a table is carried only once it's shorter, so a tie carries none" {
   expect savings.has_all(Set.of([-1, 0, 1]))
 }
 
-type Small = Int where 1 <= it <= 300
-type Few = List<Size> where 1 <= it.size <= 12
+type FewPicks = List<Size> where 1 <= it.size <= 12
 type Repeats = Int where 1 <= it <= 20
 
 // A few symbols pay for a table if they're repeated enough, so this reaches both forms.
 test "any message is the shorter of the two forms, and reads back only if it's whole" (
-  size: Small,
-  picks: Few,
+  size: UpTo300,
+  picks: FewPicks,
   repeats: Repeats,
   extra: u8,
 ) {
-  alphabet = numbers(size)
+  alphabet = alphabet_of_size(size)
   symbols = picks.flat_map(pick => List.filled(repeats, pick % size))
   (fitted, equal) = (plain.with_table(symbols, size), plain.without_table(symbols, size))
   bytes = ans.pack(symbols, alphabet)
@@ -83,18 +81,18 @@ test "any message is the shorter of the two forms, and reads back only if it's w
 }
 
 test "an unknown first byte is refused, and so is a model that doesn't fit the alphabet" {
-  alphabet = numbers(16)
+  alphabet = alphabet_of_size(16)
   expect ans.unpack(['T', 0], alphabet, 9) fails DecodeError.damaged
   expect ans.unpack(
     ans.pack(List.filled(99, 3), alphabet),
-    numbers(17),
+    alphabet_of_size(17),
     99,
   ) fails DecodeError.damaged
-  expect ans.unpack(ans.pack([3], alphabet), numbers(0), 9) fails DecodeError.damaged
+  expect ans.unpack(ans.pack([3], alphabet), alphabet_of_size(0), 9) fails DecodeError.damaged
 }
 
 test "a flipped bit gives an error, or no more symbols than the limit" {
-  alphabet = numbers(40)
+  alphabet = alphabet_of_size(40)
   bytes = ans.pack(plain.skewed_sample(60, each(3, 40)), alphabet)
   for bit in 0..8 * bytes.size {
     var damaged = copy bytes

@@ -1,18 +1,19 @@
 import ans { Alphabet, Table }
 
-type Weather = sun | rain(heavy: Bool) | snow
+// One of these symbols holds a value, and their counts have to be scaled.
+type Sky = sun | rain(heavy: Bool) | snow
 
-fn climate() -> Table<Weather> {
-  Table.new(Alphabet<Weather>.of([:sun, :rain(false), :rain(true), :snow]), [1 << 40, 900, 1, 0])
+fn desert() -> Table<Sky> {
+  Table.new(Alphabet<Sky>.of([:sun, :rain(false), :rain(true), :snow]), [1 << 40, 900, 1, 0])
 }
 
-test "any possible symbols read back" (days: [Weather]) {
+test "any possible symbols read back" (days: [Sky]) {
   possible = days.filter(day => day != :snow)
-  expect ans.decode_static(ans.encode_static(possible, climate()), climate()) == possible
+  expect ans.decode_static(ans.encode_static(possible, desert()), desert()) == possible
 }
 
 test "a symbol whose count is 0 is refused" {
-  expect ans.encode_static([Weather.sun, :snow], climate()) fails ans.Impossible { position: 1 }
+  expect ans.encode_static([Sky.sun, :snow], desert()) fails ans.Impossible { position: 1 }
 }
 
 test "a table can be fitted to its message" {

@@ -1,6 +1,7 @@
 // Listed symbols that aren't `==` to themselves, and so have slots but can't be encoded.
 
 import ans { Choices, Decoder, Encoder }
+import ./numbered { numbers }
 import ./plain
 
 const nan = 0.0 / 0.0
@@ -47,7 +48,7 @@ test "under any `==`, an entry decodes just if its symbol can be encoded" (
   others: [(Domino, Face)],
 ) {
   (listed, counts) = ([first] + others.map(each => each.0), [1] + others.map(each => Int(each.1)))
-  (choices, places) = (Choices.new(listed, counts), Choices.new(plain.numbers(counts.size), counts))
+  (choices, places) = (Choices.new(listed, counts), Choices.new(numbers(counts.size), counts))
   for place, domino in listed {
     if counts[place] == 0 { continue }
     bytes = ans.encode([place], (), _ => places, (edit _, _) => {})
