@@ -1,4 +1,4 @@
-import ans { Alphabet, ModelError, Table }
+import ans { ModelError, Table }
 import ./numbered { numbers, table_of }
 import ./plain
 import ./weather { Weather, climate }

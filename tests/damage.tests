@@ -1,34 +1,7 @@
-import ans { Adaptive, Alphabet, Choices, Learning, Table }
-import ./numbered { alphabet_of_size, numbers, table_of }
+import ans { Adaptive, Alphabet, Choices, Table }
+import ./numbered { numbers, table_of }
 import ./plain
-
-type Kind = fixed | adaptive | choices
-
-const counts: List<Int> = [9_000_000, 70_000, 500, 3, 1, 0]
-
-fn fixed() -> Table<Int> { table_of(counts) }
-
-fn adaptive() -> Adaptive<Int> {
-  Adaptive.with_counts(alphabet_of_size(6), counts, Learning { limit: 200 })
-}
-
-fn choices() -> Choices<Int> { Choices.new(numbers(6), counts) }
-
-fn encode(kind: Kind, symbols: [Int]) -> List<u8> {
-  match kind {
-    :fixed => ans.encode_static(symbols, fixed())
-    :adaptive => ans.encode_adaptive(symbols, adaptive())
-    :choices => ans.encode_choices(symbols, (), _ => choices(), (edit _, _) => {})
-  }
-}
-
-fn decode(kind: Kind, bytes: [u8]) -> List<Int> {
-  match kind {
-    :fixed => ans.decode_static(bytes, fixed())
-    :adaptive => ans.decode_adaptive(bytes, adaptive())
-    :choices => ans.decode_choices(bytes, (), _ => choices(), (edit _, _) => {})
-  }
-}
+import ./skewed { Kind, adaptive, choices, counts, decode, encode, fixed }
 
 test "a message that's cut anywhere is refused" {
   kind = each(Kind.all)
@@ -163,17 +136,4 @@ fn check_ends<P: ans.Prediction>(symbols: [P.Symbol], model: P, extra: u8) {
   for size in 0..bytes.size {
     expect ans.decode(bytes[..size], (), _ => model, (edit _, _) => {}) fails :truncated
   }
-}
-
-type Symbol = Int where 0 <= it <= 6
-
-// The count of 5 is zero, and 6 isn't in the alphabet.
-test "a refusal names the first impossible symbol" (kind: Kind, drawn: [Symbol]) {
-  symbols = drawn.map(Int)
-  expect refused_at(kind, symbols) == symbols.find_where(symbol => symbol >= 5)
-}
-
-fn refused_at(kind: Kind, symbols: [Int]) -> Int? {
-  _ = encode(kind, symbols) catch ans.Impossible { position } { return position }
-  none
 }

@@ -1,4 +1,4 @@
-import ans { Adaptive, Alphabet, Choices, Learning, Table }
+import ans { Adaptive, Choices, Learning }
 import ./numbered { alphabet_of_size, numbers, table_of }
 import ./plain
 

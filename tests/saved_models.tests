@@ -1,4 +1,4 @@
-import ans { Adaptive, Alphabet, Decoder, Learning, LoadError, Table }
+import ans { Adaptive, Decoder, Learning, LoadError, Table }
 import ./numbered { alphabet_of_size, table_of }
 import ./plain
 import ./weather { climate, days, weather }

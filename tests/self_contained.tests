@@ -1,4 +1,4 @@
-import ans { Alphabet, DecodeError, Table }
+import ans { DecodeError, Table }
 import ./numbered { UpTo300, alphabet_of_size, numbers }
 import ./plain
 

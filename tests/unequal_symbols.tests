@@ -2,7 +2,6 @@
 
 import ans { Choices, Decoder, Encoder }
 import ./numbered { numbers }
-import ./plain
 
 const nan = 0.0 / 0.0
 const one: List<u8> = [0x01, 0x00, 0x01, 0x00, 0x00, 0x00, 0x00, 0x00, 0x00]
