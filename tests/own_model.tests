@@ -1,4 +1,5 @@
 import ans { Choices }
+import codec
 
 // A game in which each move takes one to three matches from a pile, and a larger move is likelier.
 data Pile { matches: Int }
@@ -57,6 +58,16 @@ test "a model can pick among predictions that it keeps" (lamps: [Bool]) {
   after = [Choices<Bool>.new([false, true], [9, 1]), Choices<Bool>.new([false, true], [1, 9])]
   bytes = ans.encode(lamps, 0, last => after[last], (edit last, lamp) => last = Int(lamp))
   expect ans.decode(bytes, 0, last => after[last], (edit last, lamp) => last = Int(lamp)) == lamps
+}
+
+test "a symbol that's listed twice is encoded by its first entry, and decodes from either" {
+  choices = Choices<Int>.new([7, 7, 8], [1, 998, 1])
+  by_first = ans.encode([7], (), _ => choices, (edit _, _) => {})
+  expect codec.hex(by_first) == "0101f400020010ed92"
+
+  by_second: List<u8> = [0x01, 0x00, 0x00, 0x80, 0x41, 0xaa, 0xc0, 0xb7, 0x66]
+  expect ans.decode(by_first, (), _ => choices, (edit _, _) => {}) == [7]
+  expect ans.decode(by_second, (), _ => choices, (edit _, _) => {}) == [7]
 }
 
 unique type Lamp { was_on: Bool }

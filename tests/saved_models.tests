@@ -55,6 +55,19 @@ test "any table saves as the format says, and loads just from those bytes" (
   }
 }
 
+test "padded numbers and short runs load, and are saved in the usual way" {
+  loaded = Table.load([0x54, 0x83, 0x00, 0x82, 0x00, 0x02, 0x02], alphabet_of_size(3))
+  expect loaded.frequencies == [1, 1, 1]
+  expect loaded.save() == [0x54, 0x03, 0x03, 0x01]
+}
+
+test "loading reports the first fault that it reads" {
+  adaptive: List<u8> = [0x41, 0x03, 0x04, 0x10, 0x03, 0x00, 0x00]
+  expect Table.load(adaptive, alphabet_of_size(4)) fails :wrong_kind
+  expect Table.load([0x54, 0x03], alphabet_of_size(4)) fails :wrong_alphabet_size(3)
+  expect Table.load([0x54, 0x03], alphabet_of_size(3)) fails :truncated
+}
+
 fn varints(tag: u8, values: [Int]) -> List<u8> { [tag] + values.flat_map(plain.varint) }
 
 test "a table that couldn't have been saved is refused" {

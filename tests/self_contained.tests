@@ -1,4 +1,5 @@
-import ans { DecodeError, Table }
+import ans { Alphabet, DecodeError, Table }
+import codec
 import ./numbered { UpTo300, alphabet_of_size, numbers }
 import ./plain
 
@@ -89,6 +90,12 @@ test "an unknown first byte is refused, and so is a model that doesn't fit the a
     99,
   ) fails DecodeError.damaged
   expect ans.unpack(ans.pack([3], alphabet), alphabet_of_size(0), 9) fails DecodeError.damaged
+}
+
+test "an alphabet in another order gives other symbols, and no error" {
+  bytes = ans.pack([1, 2, 3], alphabet_of_size(256))
+  expect codec.hex(bytes) == "450300800002010003000000"
+  expect ans.unpack(bytes, Alphabet.of(numbers(256).reversed()), 3) == [254, 253, 252]
 }
 
 test "a flipped bit gives an error, or no more symbols than the limit" {
