@@ -1,4 +1,11 @@
-# The importer scripts share this. It leaves them in a new program that has added the package.
+# Leaves a script in a new program that has added the package, as a user's would have.
+#
+# A user's release proves things that the package's own can't, so these scripts each make one:
+# - advice_*.sh guard README.md's advice on panics. A program that follows it has to be released,
+#   whichever calls it makes.
+# - symbols_*.sh guard against claims that only hold of Int. An importer proves some of the
+#   package's claims again for its own types of symbol, and isn't released if one fails.
+# They're separate scripts so that each takes under a minute with an empty cache.
 set -eu
 
 package=$PWD
@@ -10,7 +17,9 @@ cd "$folder/importer"
 stet add "$package" you/ans
 rm -f src/*.tests
 
+# Releases the program whose src/main.stet is on standard input, and runs it. Only what the program
+# prints goes to standard output.
 release_and_run() {
-  stet release
-  out/main
+  cat > src/main.stet
+  stet release >&2 && out/main
 }

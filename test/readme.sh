@@ -1,15 +1,7 @@
 #!/bin/sh
 # Runs each example in README.md as a user would, and compares what it prints with its comments.
-set -eu
+. test/importer.inc
 
-package=$PWD
-folder=$(mktemp -d)
-trap 'rm -rf "$folder"' EXIT
-
-stet new "$folder/reader" tool empty
-cd "$folder/reader"
-stet add "$package" you/ans
-rm -f src/*.tests
 awk -v folder="$folder" '
   /^```$/ { file = "" }
   file { print > file }

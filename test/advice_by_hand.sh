@@ -1,9 +1,10 @@
 #!/bin/sh
 # Releases a program that follows README.md's advice on panics, and that encodes a symbol at a time
-# in one function and under an adaptive model in another.
+# in one function and under an adaptive model in another. A user's release once failed on just
+# this mix, so it's kept as they wrote it.
 . test/importer.inc
 
-cat > src/main.stet <<'END'
+release_and_run > printed <<'END'
 must only panic explicitly
 
 import you/ans { Adaptive, Alphabet, Table }
@@ -28,5 +29,4 @@ fn main() {
 }
 END
 
-stet release
-test "$(out/main)" = "9 9"
+test "$(cat printed)" = "9 9"

@@ -1,9 +1,10 @@
 #!/bin/sh
 # Releases a program whose symbols have an `==` that nothing can be proved of.
-. test/symbol_types.inc
+. test/calls.inc
 
-cat > src/main.stet <<'END'
-import ./trips { chosen, keyed }
+write_calls src/calls.stet
+release_and_run <<'END'
+import ./calls
 
 // This type's `==` may panic, may never end, and follows no law. So if a program that uses it
 // passes, the package asks nothing of any symbol's `==`.
@@ -19,10 +20,7 @@ Unruly is Equal {
 }
 
 fn main() {
-  unruly: List<Unruly> = [Unruly { number: 2 }, Unruly { number: 4 }]
-  is_right = keyed<Int>([1, 2]) == [1, 2] and chosen(unruly) == unruly
-  if not is_right { panic("the symbols didn't read back") }
+  calls.check_keys<Int>([1, 2])
+  calls.check_choices<Unruly>([Unruly { number: 2 }, Unruly { number: 4 }])
 }
 END
-
-release_and_run

@@ -1,12 +1,15 @@
-# A program that follows README.md's advice on panics has to be released whichever calls it makes.
-# These functions make all of them, on arguments that they know nothing about.
+# Like importer.inc, for the scripts that make all of the package's calls.
 . test/importer.inc
 
-cat > src/calls.stet <<'END'
+# `write_calls FILE [CLAIM]` writes a module that makes every call, on arguments that it knows
+# nothing about. Each function that codes symbols begins with CLAIM, if that's given.
+write_calls() {
+  claim=${2-}
+  cat > "$1" <<END
 import you/ans { Adaptive, Alphabet, Choices, Decoder, Encoder, Learning, Prediction, Table }
 
 fn by_hand<P: Prediction>(edit encoder: Encoder, symbols: [P.Symbol], model: P) -> List<P.Symbol> {
-  claim never panics
+  $claim
 
   for symbol in symbols {
     _ = model.slots_of(symbol).map(slots => slots.has(slots.size()))
@@ -21,15 +24,15 @@ fn by_hand<P: Prediction>(edit encoder: Encoder, symbols: [P.Symbol], model: P) 
 }
 
 fn kept<P: Prediction>(symbols: [P.Symbol], model: P) -> List<P.Symbol> {
-  claim never panics
+  $claim
 
   var encoder = Encoder.new()
   bytes = ans.encode(by_hand(edit encoder, symbols, model), (), _ => model, (edit _, _) => {})
   ans.decode(bytes, (), _ => model, (edit _, _) => {})
 }
 
-pub fn fixed<S: Key + Copy + Owned>(listed: List<S>, symbols: [S], top: Int) -> List<S> {
-  claim never panics
+fn fixed<S: Key + Copy + Owned>(listed: List<S>, symbols: [S], top: Int) -> List<S> {
+  $claim
 
   alphabet = Alphabet.of(listed)
   saved = Table.new(alphabet, alphabet.count(symbols)).coarsened(top).save()
@@ -39,9 +42,9 @@ pub fn fixed<S: Key + Copy + Owned>(listed: List<S>, symbols: [S], top: Int) -> 
   ans.unpack(packed, alphabet, symbols.size)
 }
 
-pub fn learned<S: Key + Copy + Owned>(listed: List<S>, symbols: [S], learning: Learning)
+fn learned<S: Key + Copy + Owned>(listed: List<S>, symbols: [S], learning: Learning)
     -> List<S> {
-  claim never panics
+  $claim
 
   alphabet = Alphabet.of(listed)
   var trained = Adaptive.new(alphabet, learning)
@@ -53,11 +56,35 @@ pub fn learned<S: Key + Copy + Owned>(listed: List<S>, symbols: [S], learning: L
   kept(ans.decode_adaptive(message, model), model)
 }
 
-pub fn chosen<S: Equal + Copy + Owned>(listed: List<S>, symbols: [S], counts: [Int]) -> List<S> {
-  claim never panics
+fn chosen<S: Equal + Copy + Owned>(listed: List<S>, symbols: [S], counts: [Int]) -> List<S> {
+  $claim
 
   bytes = ans.encode_choices(symbols, (), _ => Choices.new(listed, counts), (edit _, _) => {})
   decoded = ans.decode_choices(bytes, (), _ => Choices.new(listed, counts), (edit _, _) => {})
   kept(decoded, Choices.new(listed, counts))
 }
+
+pub fn read_untrusted<S: Key + Copy + Owned>(bytes: [u8], alphabet: Alphabet<S>) {
+  $claim
+
+  _ = ans.pack(ans.unpack(bytes, alphabet, 100), alphabet) catch _ {}
+  _ = ans.decode_static(bytes, Table.load(bytes, alphabet), 100) catch _ {}
+  _ = Table.load(bytes, alphabet).coarsened(bytes.size) catch _ {}
+  _ = ans.decode_adaptive(bytes, Adaptive.load(bytes, alphabet), 100) catch _ {}
+}
+
+// Makes the calls that only need a symbol to be comparable, on two different symbols.
+pub fn check_choices<S: Equal + Copy + Owned>(symbols: List<S>) {
+  if chosen(symbols, symbols, [1, 2]) != symbols { panic("the choices didn't read back") }
+}
+
+// Makes every call. It's the adaptive model that has a release prove the package's claims again, so
+// a script whose own symbols can't be keys also calls this on some that can.
+pub fn check_keys<S: Key + Copy + Owned>(symbols: List<S>) {
+  if fixed(symbols, symbols, 1) != symbols { panic("a table's symbols didn't read back") }
+  if learned(symbols, symbols, Learning {}) != symbols { panic("learned symbols didn't read back") }
+  check_choices(symbols)
+  read_untrusted("F".bytes, Alphabet.of(symbols))
+}
 END
+}
