@@ -14,6 +14,7 @@ import ./src/decoder as decoding
 import ./src/encoder as encoding
 import ./src/prediction
 import ./src/saved
+import ./src/self_contained
 import ./src/slots
 import ./src/static_table
 
@@ -164,10 +165,6 @@ pub fn decode_choices<State: Owned, S: Equal + Copy + Owned, E>(
   symbols
 }
 
-// The first byte of a self-contained message says which frequencies it's coded under.
-const equal_tag: u8 = 'E'
-const fitted_tag: u8 = 'F'
-
 // Makes a self-contained message, which needs only the alphabet to read it. It carries a table
 // that's fitted to its symbols, unless equal frequencies would be as short or shorter.
 pub fn pack<S: Key + Copy + Owned>(symbols: [S], alphabet: Alphabet<S>) -> List<u8>
@@ -175,17 +172,7 @@ pub fn pack<S: Key + Copy + Owned>(symbols: [S], alphabet: Alphabet<S>) -> List<
   claim never panics
   claim terminates
 
-  // No table can be fitted to no symbols, and their bytes are the same under any model.
-  if symbols.is_empty() { return [equal_tag] + Encoder.new().finish() }
-
-  fitted = Table.new(alphabet, alphabet.count(symbols))
-  with_table = fitted.save() + encode_counted(symbols, fitted)
-  if equal_table(alphabet) is some(equal) {
-    without_table = encode_counted(symbols, equal)
-    if without_table.size <= with_table.size { return [equal_tag] + without_table }
-  }
-
-  [fitted_tag] + with_table
+  self_contained.pack(symbols, alphabet)
 }
 
 // Undoes `pack`. The bytes choose their own model, and so how many symbols a few of them can hold,
@@ -199,37 +186,5 @@ pub fn unpack<S: Key + Copy + Owned>(
   claim never panics
   claim terminates
 
-  tag = bytes.first() else fail :truncated
-  body = bytes[1..]
-  if tag == fitted_tag {
-    (fitted, message) = Table.load_first(body, alphabet) catch e {
-      fail if e is :truncated { :truncated } else { :damaged }
-    }
-
-    return decode_static(message, fitted, max_symbols)
-  }
-
-  if tag != equal_tag { fail :damaged }
-
-  // An empty message has to read back even if the alphabet has no equal frequencies.
-  decoder = Decoder.new(body, max_symbols)
-  if decoder.remaining == 0 {
-    decoder.finish()
-    return []
-  }
-
-  equal = equal_table(alphabet) else fail :damaged
-  decode_static(body, equal, max_symbols)
-}
-
-// This is none if the alphabet is empty, or has more symbols than can be possible at once.
-fn equal_table<S: Key + Copy + Owned>(alphabet: Alphabet<S>) -> Table<S>? {
-  Table.new(alphabet, List.filled(alphabet.size(), 1)) catch _ { return none }
-}
-
-// Both of pack's tables give a chance to each symbol that it counted, so this never fails there, as
-// proofs/self_contained.stet shows. A `panic` would keep callers from claiming that they never do.
-fn encode_counted<S: Key + Copy + Owned>(symbols: [S], model: Table<S>) -> List<u8>
-    fails ModelError {
-  encode_static(symbols, model) catch e { fail :not_in_alphabet(e.position) }
+  self_contained.unpack(bytes, alphabet, max_symbols)
 }
