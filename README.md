@@ -167,7 +167,7 @@ If no total is over 65,536, then 0.0011 can replace 0.007. Here is where the bit
 These are proved for all three kinds of prediction (Table, Adaptive and Choices), with Int as the type of symbol. None of them covers running out of memory.
 - **The round trip.** Each of the four `decode` functions returns the symbols that its `encode` was given, from the same starting model, if `max_symbols` allows that many (proofs/round_trip.stet). A Decoder does the same for an Encoder, if it gets the same prediction for each symbol, all of one kind (proved.stet). For `decode` and `decode_choices` it's also proved with F64 symbols, which come back `==`, even if the model can tell 0.0 from -0.0.
 - **The bytes.** The `encode` functions and an Encoder write exactly what the format says, for the model's frequencies. Counts are scaled by the format's formula, and an adaptive model learns as `Learning` says.
-- **The overhead.** Their output is within the formula above, with both of its figures (proofs/output_size.stet). The two kinds of rounding cost no more than its table says.
+- **The overhead.** Their output is within the formula above, with both of its figures (proofs/overhead.stet). The two kinds of rounding cost no more than its table says.
 - **Refusals.** A message is refused just if its model calls one of its symbols impossible, and a refusal leaves an Encoder as it was. A new model refuses just the symbols that weren't given a count above zero. An adaptive model never loses a symbol, however often it halves its counts, and gains one just when you `update` it with that symbol. Making an alphabet or a model fails only on a repeated symbol, on counts that can't be scaled or don't match the symbols, or on a limit that's too low.
 - **No panics.** Making an alphabet or a model, `Adaptive.update`, `Encoder.put`, `Encoder.finish`, `Decoder.new`, `Decoder.next` and the static and adaptive `encode` and `decode` functions never panic and always end, whatever the counts, symbols or bytes, and however many symbols an Encoder holds. For `encode`, `decode`, `encode_choices` and `decode_choices`, that's proved of just two sample models: one goes through any predictions that it keeps, and one builds Choices from any lists. Your own `predict` and `update` are up to you.
 - **Damaged bytes.** The `decode` functions give no more than `max_symbols` symbols, and a new Decoder's `remaining` is no more than that. `Decoder.next` gives only a symbol that its prediction calls possible. That's also proved of Choices of F64, which may list a NaN.

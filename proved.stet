@@ -1,11 +1,9 @@
 // Laws that involve several calls. This file is only here for its proofs, and users can't import
 // it. The laws about the eight `encode` and `decode` functions are in proofs/round_trip.stet.
 
-import leb128
 import ./ans { Adaptive, Alphabet, Choices, Decoder, Encoder, Prediction, Table }
-import ./proofs/output_size { is_within_overhead, stays_within_overhead }
+import ./proofs/overhead { is_within_overhead, stays_within_overhead }
 import ./src/odds { Odds, bytes_for, is_possible, slots_for }
-import ./src/overhead
 
 // Possible symbols read back, and leave the bytes that follow them. Each has a prediction of its
 // own, so this covers any model that makes the same predictions in both directions.
@@ -164,20 +162,6 @@ pub fn encode_mixed(steps: [(AnyPrediction, Int)]) -> List<u8> {
   }
 
   encoder.finish()
-}
-
-// Apart from the count and 8 bytes a block, a symbol with `size` slots takes at most
-// log2((2^32 + 2^17) / size) bits of an encoder's output.
-pub fn finished_size(encoder: Encoder) -> Size {
-  spec count = encoder.message().size
-  spec framing = leb128.encoding(count).size + 8 * count.ceil_div(65_536)
-
-  claim Int(256).power(result - framing) * overhead.weight(encoder.message())
-      <= Int(0x1_0002_0000).power(count) by {
-    overhead.blocks_are_short(encoder.message())
-  }
-
-  encoder.finish().size
 }
 
 // An Encoder asks nothing of its caller, however many symbols it has been given.

@@ -1,8 +1,8 @@
 // Laws about making a table coarser.
 
 import ans { Table }
-import leb128
 import /src/saved { first_run, run_bytes, runs_bytes }
+import ./varints { smaller_is_no_longer }
 
 // The same symbols are possible, and one that was at least as frequent as another still is.
 pub fn keeps_symbols_in_order(model: Table<Int>, top: Int) -> List<Int> {
@@ -65,12 +65,4 @@ proof fn joined_run_is_no_longer(frequency: Int, first: Int, second: Int) {
     <= run_bytes(frequency, first).size + run_bytes(frequency, second).size
 
   smaller_is_no_longer((first + second - 2) / 128, max(max(first, second) - 2, 1))
-}
-
-proof fn smaller_is_no_longer(small: Int, large: Int) {
-  require 0 <= small <= large
-
-  claim leb128.encoding(small).size <= leb128.encoding(large).size
-
-  if small >= 128 { smaller_is_no_longer(small / 128, large / 128) }
 }

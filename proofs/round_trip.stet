@@ -5,7 +5,7 @@ import ans { Adaptive, Choices, DecodeError, ModelError, Prediction, Table }
 import /src/adaptive { adaptive_odds, learning_keeps_what_is_possible }
 import /src/odds { Odds, bytes_for, is_possible }
 import /src/static_table { static_odds }
-import ./output_size { is_within_overhead, stays_within_overhead }
+import ./overhead { is_within_overhead, stays_within_overhead }
 import ./plain
 import ./run { Run, updated }
 

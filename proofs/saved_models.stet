@@ -1,11 +1,10 @@
 // Laws about saving a model and loading it again.
 
 import ans { Adaptive, Alphabet, Table }
-import leb128
 import /src/adaptive { twins_learn_alike }
 import /src/saved { are_frequencies, first_run, runs_bytes }
-import /src/static_table { static_odds }
 import ./plain
+import ./varints { number_is_short }
 
 // A table loads from its bytes, whatever follows them, and then encodes or refuses any message just
 // as the original does.
@@ -104,10 +103,4 @@ proof fn runs_are_short(frequencies: [Int]) {
   length = first_run(frequencies)
   runs_are_short(frequencies[length..])
   number_is_short(2 * frequencies[0])
-}
-
-proof fn number_is_short(n: Int) {
-  require 0 <= n < 1 << 35
-
-  claim leb128.encoding(n).size <= if n < 1 << 28 { 4 } else { 5 }
 }

@@ -1,11 +1,19 @@
-// Joins the costs in README.md's table into its formula, from a model's frequencies to the size of
-// the output. Proofs have no logarithms, so each side is 2 to the power of a number of bits.
+// The whole proof of the overhead that README.md states, from a model's frequencies to the size of
+// the output. Proofs have no logarithms, so each limit is stated for 2 to the power of a number of
+// bits, where a sum becomes a product.
 
+import ans { Encoder }
 import leb128
-import /src/format { all_blocks }
+import /src/format { all_blocks, block_size, block_state, block_words, state_size }
 import /src/odds { Odds, bytes_for, is_possible, slots_for }
-import /src/overhead { blocks_are_short, padded_slot_count, products_are_ordered, weight }
-import /src/slots { Slots }
+import /src/slots { Slots, slot_count }
+import /src/state { State, empty_state, kept_part, pushed, spilled_bytes }
+import ./varints { count_is_short }
+
+const byte_values: Int = 256
+
+// The number of slots, times the 1 + 2^-15 that rounding can add to a state.
+const padded_slot_count: Int = slot_count + (slot_count >> 15)
 
 // Whether `bytes` has at most information + 88 + 0.007 * n bits, or 0.0011 * n for small totals.
 // The information is log2(total_product / frequency_product).
@@ -114,6 +122,97 @@ proof fn slots_are_fair(message: [Odds?], slots: [Slots], share: Int) {
   }
 }
 
+// What rounding the state costs.
+
+// Apart from the count and 8 bytes a block, a symbol with `size` slots takes at most
+// log2((2^32 + 2^17) / size) bits of an encoder's output.
+pub fn finished_size(encoder: Encoder) -> Size {
+  spec count = encoder.message().size
+  spec framing = leb128.encoding(count).size + 8 * count.ceil_div(65_536)
+
+  claim Int(256).power(result - framing) * weight(encoder.message())
+      <= Int(0x1_0002_0000).power(count) by {
+    blocks_are_short(encoder.message())
+  }
+
+  encoder.finish().size
+}
+
+// Apart from the blocks' states, a symbol with `size` slots takes at most
+// log2(2^32 / size) + log2(1 + 2^-15) bits.
+proof fn blocks_are_short(message: [Slots]) {
+  spec word_bytes = all_blocks(message).size - state_size * message.size.ceil_div(block_size)
+
+  claim byte_values.power(word_bytes) * weight(message) <= padded_slot_count.power(message.size)
+
+  if not message.is_empty() {
+    size = min(message.size, block_size)
+    (block, rest) = (message[..size], message[size..])
+    block_bytes = block_words(block).size
+    blocks_are_short(rest)
+    words_are_short(block)
+    weights_multiply(message, size)
+    power_of_sum(byte_values, block_bytes, word_bytes - block_bytes)
+    power_of_sum(padded_slot_count, block.size, rest.size)
+  }
+}
+
+// The message's probability, times 2^32 for each symbol.
+spec fn weight(message: [Slots]) -> Int {
+  claim result >= 1
+
+  if message.is_empty() { 1 } else { (message[0].end - message[0].start) * weight(message[1..]) }
+}
+
+proof fn words_are_short(block: [Slots]) {
+  claim byte_values.power(block_words(block).size) * weight(block)
+    <= padded_slot_count.power(block.size)
+
+  block_grows_slowly(block)
+}
+
+proof fn block_grows_slowly(block: [Slots]) {
+  claim block_state(block) * (byte_values.power(block_words(block).size) * weight(block))
+    <= empty_state * padded_slot_count.power(block.size)
+
+  if not block.is_empty() {
+    (slots, rest) = (block[0], block[1..])
+    spilled = spilled_bytes(block_state(rest), slots).size
+    earlier = byte_values.power(block_words(rest).size) * weight(rest)
+    block_grows_slowly(rest)
+    push_grows_slowly(block_state(rest), slots)
+    power_of_sum(byte_values, spilled, block_words(rest).size)
+    products_are_ordered(
+      block_state(block) * byte_values.power(spilled) * (slots.end - slots.start),
+      block_state(rest) * padded_slot_count,
+      earlier,
+      earlier,
+    )
+  }
+}
+
+proof fn push_grows_slowly(state: State, slots: Slots) {
+  claim pushed(state, slots) * byte_values.power(spilled_bytes(state, slots).size)
+      * (slots.end - slots.start)
+    <= state * padded_slot_count
+
+  spilled = spilled_bytes(state, slots).size
+  prove spilled == 0 or spilled == 2 or spilled == 4
+
+  prove pushed(state, slots) * (slots.end - slots.start)
+    <= kept_part(state, slots) * padded_slot_count
+}
+
+proof fn weights_multiply(message: [Slots], size: Int) {
+  require 0 <= size <= message.size
+
+  claim weight(message) == weight(message[..size]) * weight(message[size..])
+
+  if size > 0 { weights_multiply(message[1..], size - 1) }
+}
+
+// The rest of this file is plain arithmetic.
+
 // Growing by 1/share, n times over, comes to no more than 1 / (1 - n/share).
 proof fn growth_is_bounded(share: Int, n: Int) {
   require 0 <= n <= share, share >= 1
@@ -137,14 +236,6 @@ proof fn a_bit_each_period(share: Int, period: Int, n: Int) {
   power_of_sum(share + 1, n, spare)
   power_of_sum(share, n, spare)
   power_grows_with_base(share, share + 1, spare)
-}
-
-proof fn count_is_short(n: Int) {
-  require n >= 0
-
-  claim leb128.encoding(n).size <= if n < 1 << 14 { 2 } else { 3 + n / (1 << 21) }
-
-  if n >= 128 { count_is_short(n / 128) }
 }
 
 proof fn add_framing(
@@ -171,4 +262,10 @@ proof fn cancel(factor: Int, low: Int, high: Int, a: Int, b: Int) {
   require factor >= 0, low >= 1, a >= 0, factor * low <= high, high * a <= low * b
 
   claim factor * a <= b
+}
+
+proof fn products_are_ordered(a: Int, above_a: Int, b: Int, above_b: Int) {
+  require 0 <= a <= above_a, 0 <= b <= above_b
+
+  claim a * b <= above_a * above_b
 }
