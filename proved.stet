@@ -2,8 +2,9 @@
 // it. The laws about the eight `encode` and `decode` functions are in proofs/round_trip.stet.
 
 import ./ans { Adaptive, Alphabet, Choices, Decoder, Encoder, Prediction, Table }
+import ./proofs/message_odds { bytes_for, is_possible, slots_for }
 import ./proofs/overhead { is_within_overhead, stays_within_overhead }
-import ./src/odds { Odds, bytes_for, is_possible, slots_for }
+import ./src/odds { Odds }
 
 // Possible symbols read back, and leave the bytes that follow them. Each has a prediction of its
 // own, so this covers any model that makes the same predictions in both directions.

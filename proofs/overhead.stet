@@ -5,9 +5,10 @@
 import ans { Encoder }
 import leb128
 import /src/format { all_blocks, block_size, block_state, block_words, state_size }
-import /src/odds { Odds, bytes_for, is_possible, slots_for }
+import /src/odds { Odds }
 import /src/slots { Slots, slot_count }
 import /src/state { State, empty_state, kept_part, pushed, spilled_bytes }
+import ./message_odds { bytes_for, is_possible, slots_for }
 import ./varints { count_is_short }
 
 const byte_values: Int = 256

@@ -5,10 +5,9 @@
 import ans {
   Adaptive, Choices, DecodeError, Decoder, Encoder, Impossible, Prediction, Slots, Table,
 }
-import /src/adaptive { adaptive_odds, has_learned }
-import /src/odds { bytes_for, is_possible, slots_for }
 import /src/prediction { gives_back }
-import /src/static_table { static_odds }
+import ./learning { adaptive_odds, has_learned }
+import ./message_odds { bytes_for, is_possible, slots_for, static_odds }
 import ./run { Run }
 
 pub fn encode_static<S: Key + Copy + Owned>(symbols: [S], model: Table<S>) -> List<u8>

@@ -2,9 +2,9 @@
 // before the real function, which tells the prover what the real one will do.
 
 import ans { Adaptive, Choices, DecodeError, ModelError, Prediction, Table }
-import /src/adaptive { adaptive_odds, learning_keeps_what_is_possible }
-import /src/odds { Odds, bytes_for, is_possible }
-import /src/static_table { static_odds }
+import /src/odds { Odds }
+import ./learning { adaptive_odds, learning_keeps_what_is_possible }
+import ./message_odds { bytes_for, is_possible, static_odds }
 import ./overhead { is_within_overhead, stays_within_overhead }
 import ./plain
 import ./run { Run, updated }

@@ -1,8 +1,8 @@
 // Laws about saving a model and loading it again.
 
 import ans { Adaptive, Alphabet, Table }
-import /src/adaptive { twins_learn_alike }
 import /src/saved { are_frequencies, first_run, runs_bytes }
+import ./learning { twins_learn_alike }
 import ./plain
 import ./varints { number_is_short }
 

@@ -2,8 +2,7 @@
 // real function reaches `encode_static` or `decode_static`.
 
 import ans { Alphabet, DecodeError, Table }
-import /src/odds { is_possible }
-import /src/static_table { static_odds }
+import ./message_odds { is_possible, static_odds }
 import ./plain
 
 // Symbols that were packed come back.

@@ -2,9 +2,9 @@ import cursor
 import leb128
 import ./alphabet { Alphabet }
 import ./counts { ModelError, are_scaled, can_scale, scale }
-import ./odds { Odds, are_slots_for, is_possible, odds_at }
+import ./odds { Odds, are_slots_for, odds_at }
 import ./prediction { Prediction }
-import ./saved { LoadError, header_bytes, runs_bytes }
+import ./saved { LoadError, are_frequencies, header_bytes, runs_bytes }
 import ./slots { Slot, Slots, Total, is_fair_share, max_total, unit_at }
 import ./sum_tree { SumTree }
 
@@ -97,7 +97,7 @@ pub fn Adaptive.update(edit self, symbol: S) fails UnknownSymbol {
 
   claim identical(@alphabet, old @alphabet) and @learning == old @learning
   claim match @alphabet.index_of(symbol) {
-    some(index) => @frequencies() == @learning.after((old self).frequencies(), index)
+    some(index) => @frequencies() == after_counting((old self).frequencies(), index, @learning)
     none => identical(self, old self)
   }
 
@@ -186,7 +186,7 @@ pub fn Adaptive.load_first(bytes: [u8], take alphabet: Alphabet<S>) -> (Adaptive
     every learning: Learning {
       if sent.size == alphabet.size()
           and learning.has_room_for(sent.size)
-          and learning.allows(sent)
+          and are_frequencies(sent, learning.limit)
           and sent.sum() > 0
           and bytes.starts_with(adaptive_bytes(sent, learning)) {
         succeeds
@@ -267,10 +267,6 @@ spec fn are_indexes_over_one(indexes: [Int], counts: [Int]) -> Bool {
 
 spec fn Learning.has_room_for(self, size: Int) -> Bool { 2 * (size + @increment) <= @limit }
 
-spec fn Learning.allows(self, counts: [Int]) -> Bool {
-  counts.all(count => count >= 0) and counts.sum() <= @limit
-}
-
 pub spec fn adaptive_bytes(counts: [Int], learning: Learning) -> [u8] {
   require counts.all(count => count >= 0)
 
@@ -281,90 +277,17 @@ pub spec fn adaptive_bytes(counts: [Int], learning: Learning) -> [u8] {
 }
 
 // The counts once the symbol at `index` has been seen.
-spec fn Learning.after(self, counts: [Int], index: Int) -> [Int] {
+pub spec fn after_counting(counts: [Int], index: Int, learning: Learning) -> [Int] {
   require 0 <= index < counts.size
 
   claim result.size == counts.size
-  claim if @has_room_for(counts.size) and @allows(counts) { @allows(result) }
+  claim if learning.has_room_for(counts.size) and are_frequencies(counts, learning.limit) {
+    are_frequencies(result, learning.limit)
+  }
 
-  grown = counts.with_item_at(index, counts[index] + @increment)
+  grown = counts.with_item_at(index, counts[index] + learning.increment)
   halves = grown.map(count => count.ceil_div(2))
-  prove grown.sum() == counts.sum() + @increment
+  prove grown.sum() == counts.sum() + learning.increment
   prove 2 * halves.sum() <= grown.sum() + grown.size
-  if grown.sum() > @limit { halves } else { grown }
-}
-
-// The counts once the model has been shown these symbols.
-spec fn Adaptive.counts_after(self, seen: [S]) -> [Int] {
-  claim result.size == @alphabet.size() and @learning.allows(result)
-
-  last = seen.last() else return @frequencies()
-  before = @counts_after(seen[..seen.size - 1])
-  index = @alphabet.index_of(last) else return before
-  @learning.after(before, index)
-}
-
-// Whether `model` is what `start` becomes when it's shown these symbols.
-pub spec fn has_learned<S: Key + Copy + Owned>(
-  model: Adaptive<S>,
-  start: Adaptive<S>,
-  seen: [S],
-) -> Bool {
-  identical(model.alphabet, start.alphabet)
-    and model.learning == start.learning
-    and model.frequencies() == start.counts_after(seen)
-}
-
-// The odds of each symbol in a message, once the model has learned from those before it.
-pub spec fn adaptive_odds<S: Key + Copy + Owned>(start: Adaptive<S>, symbols: [S]) -> [Odds?] {
-  range_list(0, symbols.size)
-    .map(i => odds_at(start.counts_after(symbols[..i]), try start.alphabet.index_of(symbols[i])))
-}
-
-// A message is possible just if each of its symbols was at the start.
-pub proof fn learning_keeps_what_is_possible<S: Key + Copy + Owned>(
-  start: Adaptive<S>,
-  symbols: [S],
-) {
-  claim is_possible(adaptive_odds(start, symbols))
-    == every symbol in symbols { start.odds_of(symbol) is not none }
-
-  if symbols.last() is some(last) {
-    before = symbols[..symbols.size - 1]
-    learning_keeps_what_is_possible(start, before)
-    prove adaptive_odds(start, symbols)[..before.size] == adaptive_odds(start, before)
-    if start.alphabet.index_of(last) is some(index) {
-      counted_if_seen(start, before, index)
-      prove (adaptive_odds(start, symbols)[before.size] is not none)
-        == (start.odds_of(last) is not none or before.has(last))
-    }
-  }
-}
-
-proof fn counted_if_seen<S: Key + Copy + Owned>(start: Adaptive<S>, seen: [S], index: Int) {
-  require 0 <= index < start.alphabet.size()
-
-  claim (start.counts_after(seen)[index] > 0)
-    == (start.frequencies()[index] > 0 or seen.has(start.alphabet.symbols()[index]))
-
-  if not seen.is_empty() { counted_if_seen(start, seen[..seen.size - 1], index) }
-}
-
-// The alphabet, the counts and the learning are all that a model's predictions depend on.
-pub proof fn twins_learn_alike<S: Key + Copy + Owned>(
-  a: Adaptive<S>,
-  b: Adaptive<S>,
-  symbols: [S],
-) {
-  require identical(a.alphabet, b.alphabet), a.learning == b.learning
-  require a.frequencies() == b.frequencies()
-
-  claim a.counts_after(symbols) == b.counts_after(symbols)
-  claim adaptive_odds(a, symbols) == adaptive_odds(b, symbols)
-
-  prove every i in 0..symbols.size {
-    a.counts_after(symbols[..i]) == b.counts_after(symbols[..i])
-  } by {
-    twins_learn_alike(a, b, symbols[..i])
-  }
+  if grown.sum() > learning.limit { halves } else { grown }
 }

@@ -152,11 +152,6 @@ pub spec fn are_coarsened(coarse: [Int], fine: [Int], top: Int) -> Bool {
   }
 }
 
-// The odds of each symbol in a message.
-pub spec fn static_odds<S: Key + Copy + Owned>(model: Table<S>, symbols: [S]) -> [Odds?] {
-  symbols.map(symbol => model.odds_of(symbol))
-}
-
 pub Table<S> is Prediction {
   Symbol = S
 
