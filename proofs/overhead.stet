@@ -123,7 +123,14 @@ proof fn slots_are_fair(message: [Odds?], slots: [Slots], share: Int) {
   }
 }
 
-// What rounding the state costs.
+// Next come the two costs of rounding, each by itself.
+
+// A symbol gets at least 256/257 of its exact share of the slots, so rounding its frequency costs
+// at most log2(257/256) bits. Each prediction's `slots_of` claims to give just these slots.
+pub proof fn share_is_fair(odds: Odds) {
+  claim 257 * (odds.slots().end - odds.slots().start) * odds.total
+    >= 256 * odds.frequency * (1 << 32)
+}
 
 // Apart from the count and 8 bytes a block, a symbol with `size` slots takes at most
 // log2((2^32 + 2^17) / size) bits of an encoder's output.

@@ -5,7 +5,7 @@ import ./counts { ModelError, are_scaled, can_scale, scale }
 import ./odds { Odds, are_slots_for, odds_at }
 import ./prediction { Prediction }
 import ./saved { LoadError, are_frequencies, header_bytes, runs_bytes }
-import ./slots { Slot, Slots, Total, is_fair_share, max_total, unit_at }
+import ./slots { Slot, Slots, Total, max_total, unit_at }
 import ./sum_tree { SumTree }
 
 // How an adaptive model learns. Each symbol that it sees adds `increment` to that symbol's count.
@@ -224,11 +224,6 @@ pub Adaptive<S> is Prediction {
     claim are_slots_for(result, @odds_of(symbol))
     claim (result is not none)
       == (@alphabet.index_of(symbol) is some(at) and @frequencies()[at] > 0)
-    claim if result is some(slots) {
-      @alphabet.index_of(symbol) is some(at)
-        and is_fair_share(slots.size(), @frequencies()[at], @frequencies().sum())
-    }
-
     claim never panics
     claim terminates
 

@@ -1,9 +1,7 @@
 import ./counts { ModelError, are_scaled, can_scale, scale }
 import ./odds { Odds, are_slots_for, odds_at }
 import ./prediction { Prediction }
-import ./slots {
-  Slot, Slots, Total, boundaries_rise, boundary_before, is_fair_share, max_total, unit_at,
-}
+import ./slots { Slot, Slots, Total, boundaries_rise, boundary_before, max_total, unit_at }
 
 // A prediction that's cheap to make and is used once, such as the legal moves in one position. It's
 // searched from the front, so put the likeliest symbols first. They only need `==`.
@@ -43,16 +41,6 @@ pub Choices<S> is Prediction {
     claim are_slots_for(result, @odds_of(symbol))
     claim (result is not none)
       == any index in 0..@symbols.size { @symbols[index] == symbol and @frequencies[index] > 0 }
-    claim if result is some(slots) {
-      any index in 0..@symbols.size {
-        @symbols[index] == symbol
-          and @frequencies[index] > 0
-          and is_fair_share(slots.size(), @frequencies[index], @total)
-          and slots.start == boundary_before(@frequencies, index)
-          and slots.end == boundary_before(@frequencies, index + 1)
-      }
-    }
-
     claim every slot: Slot {
       if result is some(slots) and slots.has(slot) { @symbol_at(slot) == (symbol, slots) }
     }

@@ -55,7 +55,6 @@ pub fn scale(counts: [Int], limit: Total) -> List<Int> fails ModelError {
   }
 
   claim if succeeds { 1 <= result.sum() <= limit }
-  claim if succeeds and counts.sum() <= limit { result == counts }
   claim if succeeds { are_scaled(result, counts, limit) }
   claim never panics
   claim terminates

@@ -17,16 +17,9 @@ pub data Slots { start: Int, end: Int } where 0 <= start < end <= slot_count
 pub fn Slots.size(self) -> Int { @end - @start }
 pub fn Slots.has(self, slot: Int) -> Bool { @start <= slot < @end }
 
-// Whether a symbol with `size` slots has at least 256/257 of its exact share.
-pub spec fn is_fair_share(size: Int, frequency: Int, total: Int) -> Bool {
-  257 * size * total >= 256 * frequency * slot_count
-}
-
 // The slots of a symbol with this frequency, if those of the symbols before it add up to `below`.
 pub fn Slots.of_frequency(below: Int, frequency: Int, total: Total) -> Slots {
   require 0 <= below, 1 <= frequency, below + frequency <= total
-
-  claim is_fair_share(result.size(), frequency, total)
 
   Slots { start: boundary(below, total), end: boundary(below + frequency, total) }
 }

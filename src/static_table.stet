@@ -4,9 +4,7 @@ import ./counts { ModelError, are_scaled, can_scale, scale }
 import ./odds { Odds, are_slots_for, odds_at }
 import ./prediction { Prediction }
 import ./saved { LoadError, are_frequencies, header_bytes, runs_bytes }
-import ./slots {
-  Slot, Slots, Total, boundary, boundary_before, is_fair_share, max_total, slot_bits, slot_count,
-}
+import ./slots { Slot, Slots, Total, boundary, boundary_before, max_total, slot_bits, slot_count }
 
 // With 4 to 8 buckets for each symbol, most slots belong to their bucket's first symbol and need no
 // search. More would barely speed up decoding, and a model may keep thousands of tables.
@@ -33,7 +31,6 @@ pub type Table<S: Key + Copy + Owned> {
   claim divide_the_slots(@boundaries)
   claim every index, frequency in @frequencies {
     (frequency > 0) == (@boundaries[index] < @boundaries[index + 1])
-      and is_fair_share(@boundaries[index + 1] - @boundaries[index], frequency, @total)
   }
   claim @buckets.size == (1 << (slot_bits - @bucket_shift)) + 1
   claim are_buckets_of(@buckets, @boundaries, @bucket_shift)
@@ -161,11 +158,6 @@ pub Table<S> is Prediction {
 
   fn slots_of(self, symbol: S) -> Slots? {
     claim are_slots_for(result, @odds_of(symbol))
-    claim if result is some(slots) {
-      @alphabet.index_of(symbol) is some(at)
-        and is_fair_share(slots.size(), @frequencies[at], @total)
-    }
-
     claim never panics
     claim terminates
 
@@ -201,7 +193,6 @@ fn boundaries_of(frequencies: [Int], total: Total) -> List<Int> {
   claim every index, start in result { start == boundary_before(frequencies, index) }
   claim every index, frequency in frequencies {
     (frequency > 0) == (result[index] < result[index + 1])
-      and is_fair_share(result[index + 1] - result[index], frequency, total)
   }
 
   var boundaries: List<Int> = [0], units = 0
@@ -215,7 +206,6 @@ fn boundaries_of(frequencies: [Int], total: Total) -> List<Int> {
 
     invariant every done in 0..index {
       (frequencies[done] > 0) == (boundaries[done] < boundaries[done + 1])
-        and is_fair_share(boundaries[done + 1] - boundaries[done], frequencies[done], total)
     }
 
     units += frequency
