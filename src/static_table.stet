@@ -1,15 +1,14 @@
 import cursor
 import ./alphabet { Alphabet }
+import ./buckets {
+  Shift, are_buckets_of, boundaries_of, bucket_shift_for, buckets_of, divide_the_slots, index_at,
+}
+import ./coarsening { are_coarsened, shrink }
 import ./counts { ModelError, are_scaled, can_scale, scale }
 import ./odds { Odds, are_slots_for, odds_at }
 import ./prediction { Prediction }
 import ./saved { LoadError, are_frequencies, header_bytes, runs_bytes }
-import ./slots { Slot, Slots, Total, boundary, boundary_before, max_total, slot_bits, slot_count }
-
-// With 4 to 8 buckets for each symbol, most slots belong to their bucket's first symbol and need no
-// search. More would barely speed up decoding, and a model may keep thousands of tables.
-const bucket_bits_per_symbol = 2
-const max_bucket_bits = 16
+import ./slots { Slot, Slots, Total, boundary_before, max_total, slot_bits }
 
 // A static model, whose frequencies never change. They're in the alphabet's order, and passing them
 // to `Table.new` makes the same table again.
@@ -37,8 +36,6 @@ pub type Table<S: Key + Copy + Owned> {
   // A model may keep a table for each of many contexts.
   claim @buckets.size <= 8 * @alphabet.size()
 
-type Shift = Int where slot_bits - max_bucket_bits <= it <= slot_bits
-
 // Takes a count for each symbol, in the alphabet's order. A count of 0 makes its symbol impossible.
 // Counts that add up to more than 2^24 are scaled down, but never to 0.
 pub fn Table.new(take alphabet: Alphabet<S>, counts: [Int]) -> Table<S> fails ModelError {
@@ -52,10 +49,46 @@ pub fn Table.new(take alphabet: Alphabet<S>, counts: [Int]) -> Table<S> fails Mo
   frequencies = scale(counts, max_total)
   total: Total = frequencies.sum()
   boundaries = boundaries_of(frequencies, total)
-  index_bits = (counts.size - 1).bit_width()
-  bucket_shift = slot_bits - min(index_bits + bucket_bits_per_symbol, max_bucket_bits)
+  bucket_shift = bucket_shift_for(counts.size)
   buckets = buckets_of(boundaries, bucket_shift)
   Table { alphabet, frequencies, total, boundaries, buckets, bucket_shift }
+}
+
+pub Table<S> is Prediction {
+  Symbol = S
+
+  spec fn odds_of(self, symbol: S) -> Odds? {
+    odds_at(@frequencies, try @alphabet.index_of(symbol))
+  }
+
+  fn slots_of(self, symbol: S) -> Slots? {
+    claim are_slots_for(result, @odds_of(symbol))
+    claim never panics
+    claim terminates
+
+    index = try @alphabet.index_of(symbol)
+    (start, end) = (@boundaries[index], @boundaries[index + 1])
+    if start < end { Slots { start, end } } else { none }
+  }
+
+  // Keys that are equal can't be told apart.
+  fn as_decoded(self, symbol: S) -> S { symbol }
+
+  fn symbol_at(self, slot: Slot) -> (S, Slots) {
+    claim every symbol: S {
+      if @slots_of(symbol) is some(slots) and slots.has(slot) { result == (symbol, slots) }
+    }
+
+    claim never panics
+    claim terminates
+
+    bucket = slot >> @bucket_shift
+    index = index_at(@boundaries, slot, @buckets[bucket], @buckets[bucket + 1])
+    (@alphabet.symbols()[index], Slots { start: @boundaries[index], end: @boundaries[index + 1] })
+  }
+
+  // A key is always equal to itself.
+  fn can_encode_found(self, _symbol: S) -> Bool { true }
 }
 
 // Returns a table whose frequencies are shrunk in proportion, so that none is over `top` and it
@@ -78,11 +111,6 @@ pub fn Table.coarsened(self, top: Int) -> Table<S> fails ModelError {
   prove 1 <= coarse.sum() <= @total
   prove can_scale(coarse, max_total)
   Table.new(@alphabet, coarse)
-}
-
-// Rounds `frequency * top / largest` to the nearest, with a half going up, but only 0 becomes 0.
-fn shrink(frequency: Int, top: Total, largest: Total) -> Int {
-  if frequency == 0 { 0 } else { max(1, (2 * frequency * top + largest) / (2 * largest)) }
 }
 
 // Returns bytes that hold the frequencies and the alphabet's size, but not its symbols.
@@ -130,146 +158,10 @@ pub fn Table.load_first(bytes: [u8], take alphabet: Alphabet<S>) -> (Table<S>, [
   (model, input.rest)
 }
 
+// The rest of this file is only for proofs.
+
 pub spec fn table_bytes(frequencies: [Int]) -> [u8] {
   require frequencies.all(frequency => frequency >= 0)
 
   header_bytes(:fixed, frequencies.size) + runs_bytes(frequencies)
-}
-
-// The rule in README.md.
-pub spec fn are_coarsened(coarse: [Int], fine: [Int], top: Int) -> Bool {
-  largest = fine.max() else return false
-  if largest <= top { return coarse == fine }
-  coarse.size == fine.size and every i, frequency in fine {
-    if 0 < 2 * frequency * top < largest {
-      coarse[i] == 1
-    } else {
-      (2 * coarse[i] - 1) * largest <= 2 * frequency * top < (2 * coarse[i] + 1) * largest
-    }
-  }
-}
-
-pub Table<S> is Prediction {
-  Symbol = S
-
-  spec fn odds_of(self, symbol: S) -> Odds? {
-    odds_at(@frequencies, try @alphabet.index_of(symbol))
-  }
-
-  fn slots_of(self, symbol: S) -> Slots? {
-    claim are_slots_for(result, @odds_of(symbol))
-    claim never panics
-    claim terminates
-
-    index = try @alphabet.index_of(symbol)
-    (start, end) = (@boundaries[index], @boundaries[index + 1])
-    if start < end { Slots { start, end } } else { none }
-  }
-
-  // Keys that are equal can't be told apart.
-  fn as_decoded(self, symbol: S) -> S { symbol }
-
-  fn symbol_at(self, slot: Slot) -> (S, Slots) {
-    claim every symbol: S {
-      if @slots_of(symbol) is some(slots) and slots.has(slot) { result == (symbol, slots) }
-    }
-
-    claim never panics
-    claim terminates
-
-    bucket = slot >> @bucket_shift
-    index = index_at(@boundaries, slot, @buckets[bucket], @buckets[bucket + 1])
-    (@alphabet.symbols()[index], Slots { start: @boundaries[index], end: @boundaries[index + 1] })
-  }
-
-  // A key is always equal to itself.
-  fn can_encode_found(self, _symbol: S) -> Bool { true }
-}
-
-fn boundaries_of(frequencies: [Int], total: Total) -> List<Int> {
-  proved require frequencies.all(frequency => frequency >= 0) and frequencies.sum() == total
-
-  claim result.size == frequencies.size + 1 and divide_the_slots(result)
-  claim every index, start in result { start == boundary_before(frequencies, index) }
-  claim every index, frequency in frequencies {
-    (frequency > 0) == (result[index] < result[index + 1])
-  }
-
-  var boundaries: List<Int> = [0], units = 0
-  boundaries.reserve(frequencies.size)
-  for index, frequency in frequencies {
-    invariant units == frequencies[..index].sum() and boundaries.size == index + 1
-    invariant boundaries[index] == units * slot_count / total
-    invariant every high in 0..=index {
-      every low in 0..=high { 0 <= boundaries[low] <= boundaries[high] }
-    }
-
-    invariant every done in 0..index {
-      (frequencies[done] > 0) == (boundaries[done] < boundaries[done + 1])
-    }
-
-    units += frequency
-    boundaries.push(if frequency == 0 { boundaries[index] } else { boundary(units, total) })
-  }
-
-  boundaries
-}
-
-fn buckets_of(boundaries: [Int], shift: Shift) -> List<u32> {
-  proved require divide_the_slots(boundaries)
-
-  claim result.size == (1 << (slot_bits - shift)) + 1 and are_buckets_of(result, boundaries, shift)
-
-  last_index = boundaries.size - 2
-  var buckets = List.filled((1 << (slot_bits - shift)) + 1, u32(last_index)), done = 0
-  for index in 0..last_index {
-    invariant done == ((boundaries[index] - 1) >> shift) + 1
-    invariant are_buckets_of(buckets[..done], boundaries, shift)
-    invariant every bucket, first in buckets {
-      if bucket < done { first < index } else { first == last_index }
-    }
-
-    // The symbol is first in each bucket that's left, up to the one that has its last slot.
-    end = ((boundaries[index + 1] - 1) >> shift) + 1
-    buckets[done..end].fill(u32(index))
-    done = end
-  }
-
-  buckets
-}
-
-// The index of the symbol that has a slot, given that it's from `first` to `last`.
-fn index_at(boundaries: [Int], slot: Slot, first: Int, last: Int) -> Int {
-  require 0 <= first <= last < boundaries.size - 1
-
-  claim first <= result <= last
-  claim if boundaries[first] <= slot < boundaries[last + 1] {
-    boundaries[result] <= slot < boundaries[result + 1]
-  }
-
-  claim never panics
-
-  if slot < boundaries[first + 1] { return first }  // This is by far the commonest case.
-  var low = first, high = last
-  while low < high {
-    middle = (low + high + 1) / 2
-    if boundaries[middle] <= slot { low = middle } else { high = middle - 1 }
-  }
-
-  low
-}
-
-spec fn divide_the_slots(boundaries: [Int]) -> Bool {
-  boundaries.size >= 2
-    and boundaries[0] == 0
-    and boundaries[boundaries.size - 1] == slot_count
-    and every high in 0..boundaries.size {
-      every low in 0..=high { 0 <= boundaries[low] <= boundaries[high] <= slot_count }
-    }
-}
-
-spec fn are_buckets_of(buckets: [u32], boundaries: [Int], shift: Shift) -> Bool {
-  buckets.is_sorted() and every bucket, index in buckets {
-    index < boundaries.size - 1 and boundaries[index] <= bucket << shift <= boundaries[index + 1]
-  }
 }
