@@ -27,11 +27,6 @@ pub fn Choices.new(take symbols: List<S>, counts: [Int]) -> Choices<S> fails Mod
   Choices { symbols, total: frequencies.sum(), frequencies }
 }
 
-// The entry that a symbol is coded by.
-spec fn Choices.index_of(self, symbol: S) -> Int? {
-  range_list(0, @symbols.size).find_where(i => @symbols[i] == symbol and @frequencies[i] > 0)
-}
-
 pub Choices<S> is Prediction {
   Symbol = S
 
@@ -111,4 +106,11 @@ pub Choices<S> is Prediction {
 
   // A symbol that isn't equal to itself, such as NaN, doesn't match its own entry.
   fn can_encode_found(self, symbol: S) -> Bool { symbol == symbol or @slots_of(symbol) is not none }
+}
+
+// The rest of this file is only for proofs.
+
+// The entry that a symbol is coded by.
+spec fn Choices.index_of(self, symbol: S) -> Int? {
+  range_list(0, @symbols.size).find_where(i => @symbols[i] == symbol and @frequencies[i] > 0)
 }

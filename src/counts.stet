@@ -28,20 +28,6 @@ ModelError is Shown {
   }
 }
 
-// Whether no count is negative, and from 1 to `limit` symbols are possible.
-pub spec fn can_scale(counts: [Int], limit: Int) -> Bool {
-  counts.all(count => count >= 0) and 1 <= counts.count(count => count > 0) <= limit
-}
-
-// The formula in docs/format.md, which stored messages depend on.
-pub spec fn are_scaled(frequencies: [Int], counts: [Int], limit: Int) -> Bool {
-  if counts.sum() <= max(limit, 0) { return frequencies == counts }
-  spare = limit - counts.count(count => count > 0)
-  frequencies.size == counts.size and every i, count in counts {
-    frequencies[i] == if count == 0 { 0 } else { 1 + count * spare / counts.sum() }
-  }
-}
-
 // Returns the counts as they are if they add up to at most `limit`, and otherwise scales them down.
 pub fn scale(counts: [Int], limit: Total) -> List<Int> fails ModelError {
   // Counts are refused only if there are no such frequencies.
@@ -82,4 +68,20 @@ pub fn scale(counts: [Int], limit: Total) -> List<Int> fails ModelError {
   }
 
   frequencies
+}
+
+// The rest of this file is only for proofs.
+
+// Whether no count is negative, and from 1 to `limit` symbols are possible.
+pub spec fn can_scale(counts: [Int], limit: Int) -> Bool {
+  counts.all(count => count >= 0) and 1 <= counts.count(count => count > 0) <= limit
+}
+
+// The formula in docs/format.md, which stored messages depend on.
+pub spec fn are_scaled(frequencies: [Int], counts: [Int], limit: Int) -> Bool {
+  if counts.sum() <= max(limit, 0) { return frequencies == counts }
+  spare = limit - counts.count(count => count > 0)
+  frequencies.size == counts.size and every i, count in counts {
+    frequencies[i] == if count == 0 { 0 } else { 1 + count * spare / counts.sum() }
+  }
 }

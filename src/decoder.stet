@@ -36,11 +36,6 @@ pub type Decoder {
   pub readonly remaining: Size,
 } where at <= bytes.size
 
-// Whether the symbols that are still to come have these slots, and `after` follows the message.
-pub spec fn Decoder.holds(self, message: [Slots], after: [u8]) -> Bool {
-  @remaining == message.size and is_at(@bytes[@at..], @state, @left_in_block, message, after)
-}
-
 // Starts on the message at the front of `bytes`. A few bytes can hold many symbols, so pass
 // `max_symbols` if you don't trust them.
 pub fn Decoder.new(bytes: [u8], max_symbols: Size = system.default_decode_limit) -> Decoder
@@ -135,6 +130,11 @@ pub fn Decoder.finish(self) fails DecodeError {
 }
 
 // The rest of this file is only for proofs.
+
+// Whether the symbols that are still to come have these slots, and `after` follows the message.
+pub spec fn Decoder.holds(self, message: [Slots], after: [u8]) -> Bool {
+  @remaining == message.size and is_at(@bytes[@at..], @state, @left_in_block, message, after)
+}
 
 spec fn is_at(rest: [u8], state: Int, left: Int, message: [Slots], after: [u8]) -> Bool {
   0 <= left <= message.size

@@ -30,9 +30,6 @@ pub type Encoder {
   claim @count == @coded.size + @pending.size and @pending.size < block_size
   claim @coded.size % block_size == 0 and @blocks == all_blocks(@coded)
 
-// The slots of every symbol that has been put.
-pub spec fn Encoder.message(self) -> [Slots] { @coded + @pending }
-
 pub fn Encoder.new() -> Encoder {
   claim result.message().is_empty()
 
@@ -98,3 +95,8 @@ fn write_block(edit bytes: List<u8>, block: [Slots]) {
     bytes.put_be16(word)
   }
 }
+
+// The rest of this file is only for proofs.
+
+// The slots of every symbol that has been put.
+pub spec fn Encoder.message(self) -> [Slots] { @coded + @pending }

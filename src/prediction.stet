@@ -29,6 +29,8 @@ pub trait Prediction {
   internal can_encode_found(self, symbol: Self.Symbol) -> Bool uses nothing
 }
 
+// The rest of this file is only for proofs.
+
 // Whether each of the symbol's slots decodes to it, in just the form that `as_decoded` says.
 pub spec fn gives_back<P: Prediction>(prediction: P, symbol: P.Symbol) -> Bool {
   every slot: Slot {

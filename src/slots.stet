@@ -41,6 +41,8 @@ pub fn unit_at(slot: Slot, total: Total) -> Int {
   ((slot + 1) * total - 1) >> slot_bits
 }
 
+// The rest of this file is only for proofs.
+
 // Where the slots of the symbol at an index start, and those of the one before it end.
 pub spec fn boundary_before(frequencies: [Int], index: Int) -> Int {
   require 0 <= index <= frequencies.size, frequencies.sum() > 0

@@ -121,6 +121,8 @@ pub fn SumTree.find(self, unit: Int) -> (Int, Int) {
   (node - @width, sum)
 }
 
+// The rest of this file is only for proofs.
+
 // Where a count starts, when they're laid end to end.
 pub spec fn SumTree.start(self, index: Int) -> Int { start_of(@nodes, @width + index) }
 
