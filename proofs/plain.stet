@@ -221,7 +221,9 @@ pub fn decode_choices<State: Owned + Copy, S: Equal + Copy + Owned, E>(
   symbols
 }
 
-// Decoder.next, with its claim narrowed to one message, which keeps the loops' proofs short.
+// Decoder.next, with its claim narrowed to one message, which keeps the loops' proofs short. That
+// claim is about every List, and a List has room for 2^48 items. A ProofOnly one has no such limit,
+// so `rest` has to be given it for the claim to apply.
 fn next<P: Prediction>(
   edit decoder: Decoder,
   prediction: P,

@@ -9,6 +9,9 @@ pub spec data Run<State: Owned + Copy> { states: List<State>, odds: List<Odds?> 
 
 // Whether this is what the model does on these symbols. The stand-ins are proved for any kind of
 // prediction, so this also says that the slots match the odds, as they do for the package's three.
+//
+// Each call is asked about twice. Only `returns _` says that it doesn't panic or run forever, and
+// only `returns` with a name gives its result.
 pub spec fn Run.follows<State: Owned + Copy, P: Prediction, E>(
   self,
   symbols: [P.Symbol],

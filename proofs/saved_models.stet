@@ -15,7 +15,7 @@ pub fn loaded_table_codes_alike(model: Table<Int>, after: [u8], symbols: [Int]) 
   (loaded, rest) = Table.load_first(file, model.alphabet)
   loaded.frequencies == model.frequencies
     and rest == after
-    and static_bytes(symbols, loaded) == static_bytes(symbols, model)
+    and static_message(symbols, loaded) == static_message(symbols, model)
 }
 
 pub fn loaded_adaptive_codes_alike(model: Adaptive<Int>, after: [u8], symbols: [Int]) -> Bool {
@@ -27,15 +27,16 @@ pub fn loaded_adaptive_codes_alike(model: Adaptive<Int>, after: [u8], symbols: [
   loaded.frequencies() == model.frequencies()
     and loaded.learning == model.learning
     and rest == after
-    and adaptive_bytes(symbols, loaded) == adaptive_bytes(symbols, model)
+    and adaptive_message(symbols, loaded) == adaptive_message(symbols, model)
 }
 
-fn static_bytes(symbols: [Int], model: Table<Int>) -> List<u8>? {
+// This and the next give a message's bytes, or none if it's refused.
+fn static_message(symbols: [Int], model: Table<Int>) -> List<u8>? {
   _ = plain.encode_static(symbols, model) catch _ { [] }
   ans.encode_static(symbols, model) catch _ { return none }
 }
 
-fn adaptive_bytes(symbols: [Int], model: Adaptive<Int>) -> List<u8>? {
+fn adaptive_message(symbols: [Int], model: Adaptive<Int>) -> List<u8>? {
   _ = plain.encode_adaptive(symbols, model) catch _ { [] }
   ans.encode_adaptive(symbols, model) catch _ { return none }
 }

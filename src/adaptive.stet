@@ -157,7 +157,7 @@ fn halved(counts: [Int]) -> List<Int> {
 // Returns bytes that hold the counts as they are now, how the model learns and the alphabet's size,
 // but not its symbols.
 pub fn Adaptive.save(self) -> List<u8> {
-  claim result == adaptive_bytes(@frequencies(), @learning)
+  claim result == saved_adaptive_bytes(@frequencies(), @learning)
   claim never panics
   claim terminates
 
@@ -188,11 +188,11 @@ pub fn Adaptive.load_first(bytes: [u8], take alphabet: Alphabet<S>) -> (Adaptive
           and learning.has_room_for(sent.size)
           and are_frequencies(sent, learning.limit)
           and sent.sum() > 0
-          and bytes.starts_with(adaptive_bytes(sent, learning)) {
+          and bytes.starts_with(saved_adaptive_bytes(sent, learning)) {
         succeeds
           and result.0.frequencies() == sent
           and result.0.learning == learning
-          and bytes == adaptive_bytes(sent, learning) + result.1
+          and bytes == saved_adaptive_bytes(sent, learning) + result.1
       }
     }
   }
@@ -249,7 +249,7 @@ pub Adaptive<S> is Prediction {
   }
 
   // A key is always equal to itself.
-  fn can_encode_found(self, _symbol: S) -> Bool { true }
+  fn could_have_encoded(self, _decoded: S) -> Bool { true }
 }
 
 // The rest of this file is only for proofs.
@@ -262,7 +262,7 @@ spec fn are_indexes_over_one(indexes: [Int], counts: [Int]) -> Bool {
 
 spec fn Learning.has_room_for(self, size: Int) -> Bool { 2 * (size + @increment) <= @limit }
 
-pub spec fn adaptive_bytes(counts: [Int], learning: Learning) -> [u8] {
+pub spec fn saved_adaptive_bytes(counts: [Int], learning: Learning) -> [u8] {
   require counts.all(count => count >= 0)
 
   header_bytes(:adaptive, counts.size)

@@ -105,7 +105,9 @@ pub Choices<S> is Prediction {
   }
 
   // A symbol that isn't equal to itself, such as NaN, doesn't match its own entry.
-  fn can_encode_found(self, symbol: S) -> Bool { symbol == symbol or @slots_of(symbol) is not none }
+  fn could_have_encoded(self, decoded: S) -> Bool {
+    decoded == decoded or @slots_of(decoded) is not none
+  }
 }
 
 // The rest of this file is only for proofs.

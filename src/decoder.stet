@@ -112,7 +112,7 @@ pub fn Decoder.next<P: Prediction>(edit self, prediction: P) -> P.Symbol fails D
   }
 
   (symbol, slots) = prediction.symbol_at(top_slot(state))
-  if not prediction.can_encode_found(symbol) { fail :damaged }
+  if not prediction.could_have_encoded(symbol) { fail :damaged }
   state = pop(state, slots, @bytes, edit at) else fail :truncated
   if left_in_block == 1 and state != empty_state { fail :damaged }
   (@at, @state, @left_in_block) = (at, state, left_in_block - 1)

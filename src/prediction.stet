@@ -25,8 +25,10 @@ pub trait Prediction {
   internal symbol_at(self, slot: Slot) -> (Self.Symbol, Slots) uses nothing
     claim result.1.has(slot)
 
-  // Whether a symbol that came from `symbol_at` could be encoded. It's quicker than `slots_of`.
-  internal can_encode_found(self, symbol: Self.Symbol) -> Bool uses nothing
+  // Whether an encoder would have accepted a symbol that `symbol_at` gave. A decoder asks because
+  // damaged bytes can lead to one that has slots and yet is impossible, such as a listed NaN. This
+  // is quicker than `slots_of`.
+  internal could_have_encoded(self, decoded: Self.Symbol) -> Bool uses nothing
 }
 
 // The rest of this file is only for proofs.
@@ -37,7 +39,7 @@ pub spec fn gives_back<P: Prediction>(prediction: P, symbol: P.Symbol) -> Bool {
     if prediction.slots_of(symbol) is some(slots) and slots.has(slot) {
       prediction.symbol_at(slot) == (symbol, slots)
         and identical(prediction.symbol_at(slot).0, prediction.as_decoded(symbol))
-        and prediction.can_encode_found(prediction.symbol_at(slot).0)
+        and prediction.could_have_encoded(prediction.symbol_at(slot).0)
     }
   }
 }

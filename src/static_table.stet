@@ -88,7 +88,7 @@ pub Table<S> is Prediction {
   }
 
   // A key is always equal to itself.
-  fn can_encode_found(self, _symbol: S) -> Bool { true }
+  fn could_have_encoded(self, _decoded: S) -> Bool { true }
 }
 
 // Returns a table whose frequencies are shrunk in proportion, so that none is over `top` and it
@@ -115,7 +115,7 @@ pub fn Table.coarsened(self, top: Int) -> Table<S> fails ModelError {
 
 // Returns bytes that hold the frequencies and the alphabet's size, but not its symbols.
 pub fn Table.save(self) -> List<u8> {
-  claim result == table_bytes(@frequencies)
+  claim result == saved_table_bytes(@frequencies)
   claim never panics
   claim terminates
 
@@ -142,8 +142,8 @@ pub fn Table.load_first(bytes: [u8], take alphabet: Alphabet<S>) -> (Table<S>, [
     if sent.size == alphabet.size()
         and are_frequencies(sent, 1 << 24)
         and sent.sum() > 0
-        and bytes.starts_with(table_bytes(sent)) {
-      succeeds and result.0.frequencies == sent and bytes == table_bytes(sent) + result.1
+        and bytes.starts_with(saved_table_bytes(sent)) {
+      succeeds and result.0.frequencies == sent and bytes == saved_table_bytes(sent) + result.1
     }
   }
 
@@ -160,7 +160,7 @@ pub fn Table.load_first(bytes: [u8], take alphabet: Alphabet<S>) -> (Table<S>, [
 
 // The rest of this file is only for proofs.
 
-pub spec fn table_bytes(frequencies: [Int]) -> [u8] {
+pub spec fn saved_table_bytes(frequencies: [Int]) -> [u8] {
   require frequencies.all(frequency => frequency >= 0)
 
   header_bytes(:fixed, frequencies.size) + runs_bytes(frequencies)
