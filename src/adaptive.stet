@@ -114,6 +114,7 @@ pub fn Adaptive.update(edit self, symbol: S) fails UnknownSymbol {
   }
 
   claim never panics
+  claim terminates
 
   index = @alphabet.index_of(symbol) else fail UnknownSymbol {}
   count = @tree.counts()[index]

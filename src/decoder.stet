@@ -51,6 +51,7 @@ pub fn Decoder.new(bytes: [u8], max_symbols: Size = system.default_decode_limit)
 
   claim if succeeds { result.remaining <= max_symbols }
   claim never panics
+  claim terminates
 
   var at = 0
   number = leb128.read(bytes, edit at) else {
