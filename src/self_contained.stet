@@ -1,7 +1,7 @@
 // The bytes of a self-contained message, as docs/format.md gives them. They're built from the
 // package's own public calls, and `pack` and `unpack` have their claims in ans.stet.
 
-import /ans {
+import ../ans {
   Alphabet, DecodeError, Decoder, Encoder, ModelError, Table, decode_static, encode_static,
 }
 

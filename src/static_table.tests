@@ -1,4 +1,4 @@
-import /tests/numbered { alphabet_of_size, numbers }
+import ../tests/numbered { alphabet_of_size, numbers }
 import ./choices { Choices }
 
 test "a table agrees with a plain list of choices" (before: [Size], after: [u8], slot: Slot) {
