@@ -9,7 +9,7 @@ pub fn shrink(frequency: Int, top: Total, largest: Total) -> Int {
 
 // The rest of this file is only for proofs.
 
-// The rule in README.md.
+// The rule in docs/guide.md.
 pub spec fn are_coarsened(coarse: [Int], fine: [Int], top: Int) -> Bool {
   largest = fine.max() else return false
   if largest <= top { return coarse == fine }
