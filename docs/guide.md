@@ -107,6 +107,7 @@ fn main() {
 - `pack` fails with a `ModelError`. For a symbol outside the alphabet that's `not_in_alphabet`, which has its position.
 - Use the same alphabet for both. A message under equal frequencies doesn't even hold its size.
 - `pack` makes two tables and codes the message twice, and `unpack` makes one. For a short message that's most of the time, and it's in proportion to the alphabet's size. The example above takes about 1.5 ms to pack and 0.5 ms to unpack.
+
 ## Time and memory
 These figures are from bench/, on one Xeon core.
 - With 256 symbols, it takes about 20 ns to encode one under a table and 12 ns to decode it. An adaptive model takes about 60 and 75 ns.

@@ -1,7 +1,7 @@
 // Codes under the largest alphabets that the package allows, and saves their models.
 
 import ans { Adaptive, Alphabet, Table }
-import /tests/numbered { alphabet_of_size }
+import /tests/numbered { alphabet_of_size, table_of }
 
 const max_table_size = 1 << 24
 const max_adaptive_size = (1 << 23) - 16
@@ -24,6 +24,16 @@ fn check_table() {
   if Table.load(saved, model.alphabet).frequencies != model.frequencies {
     panic("the table didn't load")
   }
+}
+
+// README.md warns of this, with these figures.
+fn check_flattened_counts() {
+  var counts = List.filled(max_table_size, 1)
+  counts[0] = 1_000_000_000
+  colours = table_of(counts)
+  if colours.frequencies.any(frequency => frequency != 1) { panic("a frequency isn't 1") }
+  black_size = ans.encode_static(List.filled(10_000, 0), colours).size
+  if black_size != 30_010 { panic("the black pixels took {black_size} bytes") }
 }
 
 // Half of the total is on one symbol, and every other one of the rest is rare, so none share a run.
@@ -73,6 +83,7 @@ fn check_message_beyond_equal() {
 
 fn main() {
   check_table()
+  check_flattened_counts()
   check_coarser_table()
   check_adaptive()
   check_scaled_message()
