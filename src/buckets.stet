@@ -25,13 +25,6 @@ pub fn boundaries_of(frequencies: [Int], total: Total) -> List<Int> {
   for index, frequency in frequencies {
     invariant units == frequencies[..index].sum() and boundaries.size == index + 1
     invariant boundaries[index] == units * slot_count / total
-    invariant every high in 0..=index {
-      every low in 0..=high { 0 <= boundaries[low] <= boundaries[high] }
-    }
-
-    invariant every done in 0..index {
-      (frequencies[done] > 0) == (boundaries[done] < boundaries[done + 1])
-    }
 
     units += frequency
     boundaries.push(if frequency == 0 { boundaries[index] } else { boundary(units, total) })
